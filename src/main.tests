@@ -1,0 +1,26 @@
+// These tests try every route of the real server, on a simulated network, disk and clock.
+import server/access_test { Customer }
+import server/request_search
+import server/scenarios
+import ./helpers { add_course, log_in, sign_up, with_server }
+
+with scenarios
+
+// Creates one teacher, with a course.
+fn set_up_customer(name: Str) -> Customer {
+  (teacher, spare) = (sign_up(name), log_in(name))
+  _ = add_course(teacher)
+  Customer { people: [teacher], leavers: [(spare, spare.new_request("POST", "/logout", ""))] }
+}
+
+// This fails if one teacher can see or change another's data.
+test "each route keeps teachers apart" {
+  set_time_limit(5m)
+  access_test.run(with_server, set_up_customer)
+}
+
+// This sends thousands of generated requests, and fails if one breaks a rule in state.stet, causes
+// a panic or gets a 500.
+test "no sequence of requests breaks a rule" (seed: request_search.Seed) {
+  request_search.run(with_server, seed, set_up_customer)
+}
