@@ -1,0 +1,104 @@
+// An exam's key versions: which one a sheet belongs to, and what it scores against that one.
+import ./bubbles { Bubbles, OptionCount }
+import ./question { Points, Question }
+
+pub type Name = Text
+  where not it.is_blank() and it.size <= 200, "must have 1 to 200 bytes, and not be blank"
+
+pub const max_versions = 26
+pub const max_questions = 500
+
+// One shuffled form of an exam, with its questions in the order that they're printed.
+pub data Version { name: Name, questions: List<Question> }
+  where 1 <= questions.size <= max_questions
+
+pub fn Version.maximum(self) -> Points { @questions.sum(question => question.points) }
+
+// What each question earns. `marks` has a row for each question.
+pub fn Version.credits(self, marks: [Bubbles]) -> List<Points> {
+  require marks.size == @questions.size
+  claim result.size == marks.size
+  claim every i, question in @questions { result[i] == question.credit(marks[i]) }
+  claim 0 <= result.sum() <= @maximum()
+
+  var credits = List<Points>()
+  for i, question in @questions { credits.push(question.credit(marks[i])) }
+  credits
+}
+
+// How many of the filled bubbles this key has as correct. Empty bubbles don't count, or a blank
+// sheet would agree most with whichever key has the fewest correct options.
+pub fn Version.agreement(self, marks: [Bubbles]) -> Int {
+  require marks.size == @questions.size
+  claim result
+    == range_list(0, marks.size).sum(i => (marks[i] & @questions[i].correct).count_ones())
+
+  var agreed = 0
+  for i, question in @questions { agreed += question.right_marks(marks[i]) }
+  agreed
+}
+
+// Every version has the same number of questions and the same maximum.
+pub data Exam {
+  name: Name,
+  options: OptionCount,
+  question_count: Size,
+  maximum: Points,
+  versions: List<Version>,
+}
+  where 2 <= versions.size <= max_versions
+    and versions.all(
+      version => version.questions.size == question_count and version.maximum() == maximum
+    )
+
+// Versions are named by their positions in `Exam.versions`.
+pub type Detection = version(Size) | tie(List<Size>)
+
+pub fn Exam.detect(self, marks: [Bubbles]) -> Detection {
+  require marks.size == @question_count
+  claim if result is :version(found) {
+    found < @versions.size and every other in 0..@versions.size {
+      other == found or @versions[other].agreement(marks) < @versions[found].agreement(marks)
+    }
+  }
+
+  claim if result is :tie(tied) {
+    tied.size >= 2 and tied[0] != tied[1] and every at in tied {
+      at < @versions.size
+        and every other in @versions { other.agreement(marks) <= @versions[at].agreement(marks) }
+    }
+  }
+
+  agreements = @versions.map(version => version.agreement(marks))
+  best = agreements.max() else panic("an exam has versions")
+  var leaders = List<Size>()
+  for at, agreement in agreements {
+    invariant every leader in leaders { leader < at and agreements[leader] == best }
+    invariant every i in 0..at { if agreements[i] == best { leaders.has(i) } }
+    invariant if leaders.size >= 2 { leaders[0] < leaders[1] }
+    if agreement == best { leaders.push(at) }
+  }
+
+  if leaders is [only] { :version(only) } else { :tie(leaders) }
+}
+
+pub fn Exam.total(self, version: Size, marks: [Bubbles]) -> Points {
+  require version < @versions.size, marks.size == @question_count
+  claim result == @versions[version].credits(marks).sum()
+  claim 0 <= result <= @maximum
+
+  @versions[version].credits(marks).sum()
+}
+
+// A student who marked nothing, or whose pencil the scanner didn't see, isn't silently given zero.
+pub proof fn a_blank_sheet_ties(exam: Exam, marks: [Bubbles]) {
+  require marks.size == exam.question_count, every row in marks { row == 0 }
+  claim exam.detect(marks) is :tie(_)
+}
+
+// A student who got everything right is never graded against another version's key.
+pub proof fn a_perfect_sheet_gets_no_other_key(exam: Exam, own: Size, marks: [Bubbles]) {
+  require own < exam.versions.size, marks.size == exam.question_count
+  require every i, row in marks { row == exam.versions[own].questions[i].correct }
+  claim if exam.detect(marks) is :version(found) { found == own }
+}
