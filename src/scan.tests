@@ -1,0 +1,52 @@
+// Reads a sheet of two questions with four options.
+fn read_sheet(file: [u8]) -> Scan { parse(file, 4, 2) }
+
+test "the first cell of a row is option A" {
+  scan = read_sheet("student: s1\n1000\n0101\n")
+  expect scan.student == "s1" and scan.marks.map(row => bubbles.to_letters(row)) == ["A", "BD"]
+}
+
+test "separators, blank lines and the marks that Windows adds make no difference" {
+  file = each("\u{feff}student:s1 \r\n1000\r\n0101\r\n", "student: s1\n\n1 0 0 0\n0,1,0,1\n\n")
+  expect read_sheet(file) == read_sheet("student: s1\n1000\n0101")
+}
+
+test "a file needs to be text that begins with a student" {
+  expect read_sheet([0xff, 0xfe]) fails Unreadable { problem: :not_text, .. }
+
+  heading = each("", "1000", "student: ", "student: a\u{1b}b", "student: {"a".repeat(201)}")
+  expect read_sheet("{heading}\n1000\n0101") fails Unreadable { problem: :no_student, .. }
+}
+
+test "a row that doesn't fit is never guessed at" {
+  row = each("100", "10000", "10x0", "1020", ",")
+  expect read_sheet("student: s1\n1000\n{row}") fails Unreadable {
+    problem: :bad_row,
+    student: some("s1"),
+    line: some(3),
+  }
+}
+
+test "a sheet has one row for each question" {
+  expect read_sheet("student: s1\n1000\n") fails Unreadable { problem: :too_few_rows, .. }
+  expect read_sheet("student: s1\n1000\n1000\n1000") fails Unreadable {
+    problem: :too_many_rows,
+    ..,
+  }
+}
+
+test "any matrix reads back as it was written" (rows: List<u32>, options: OptionCount) {
+  marks = rows.map(row => row & bubbles.all_filled(options))
+  var file = "student: s1\n"
+  for row in marks {
+    for option in 0..options { file.add("{(row >> option) & 1}") }
+    file.add("\n")
+  }
+
+  expect parse(file, options, marks.size).marks == marks
+}
+
+test "no file causes a panic" (bytes: List<u8>, rows: Text) {
+  _ = read_sheet(bytes) catch _ {}
+  _ = read_sheet("student: s1\n{rows}") catch _ {}
+}
