@@ -1,0 +1,75 @@
+// An exam as its teacher writes it, in JSON, and the checks that turn that into an Exam.
+import error
+import json { Json }
+import ./bubbles { OptionCount }
+import ./exam { Exam, Name, Version, max_questions, max_versions }
+import ./question { Question, QuestionPoints }
+
+// `correct` is the letters of the correct options, such as "B" or "AC".
+pub data QuestionForm is Json { correct: Text, points: QuestionPoints = 1 }
+
+pub type QuestionForms = List<QuestionForm>
+  where 1 <= it.size <= max_questions, "must have 1 to 500 questions"
+
+pub data VersionForm is Json { name: Name, questions: QuestionForms }
+
+pub type VersionForms = List<VersionForm>
+  where 2 <= it.size <= max_versions, "must have 2 to 26 versions"
+
+pub data ExamForm is Json { name: Name, options: OptionCount, versions: VersionForms }
+
+// Fails with a 400 that names the field at fault.
+pub fn ExamForm.to_exam(self) -> Exam {
+  var versions = List<Version>()
+  for at, form in @versions {
+    field = "versions[{at}]"
+    version = form.to_version(@options, field)
+    for earlier in versions {
+      if clash(earlier, version) is some(reason) {
+        fail error.with_field(error.bad_request(reason), field)
+      }
+    }
+
+    versions.push(version)
+  }
+
+  (question_count, maximum) = (versions[0].questions.size, versions[0].maximum())
+  Exam { name: @name, options: @options, question_count, maximum, versions }
+}
+
+fn VersionForm.to_version(self, options: OptionCount, field: Str) -> Version {
+  var questions = List<Question>()
+  for at, form in @questions {
+    correct = error.check_field(
+      "{field}.questions[{at}].correct",
+      if form.correct.is_empty() { none } else { bubbles.from_letters(form.correct, options) },
+      "must be one or more of the options' capital letters, each at most once",
+    )
+
+    questions.push(Question { correct, points: form.points })
+  }
+
+  Version { name: @name, questions }
+}
+
+// Why two versions can't be in one exam.
+fn clash(a: Version, b: Version) -> error.Sentence? {
+  if a.name == b.name { return "has the same name as another version" }
+  if a.questions.size != b.questions.size { return "must have as many questions as the others" }
+  if a.maximum() != b.maximum() { return "must be worth as many points as the others" }
+
+  if a.questions.map(it => it.correct) == b.questions.map(it => it.correct) {
+    return "has the same answers as another version, so their sheets would always tie"
+  }
+
+  none
+}
+
+pub fn version_form(version: Version) -> VersionForm {
+  questions = version.questions.map(it => QuestionForm {
+    correct: bubbles.to_letters(it.correct),
+    points: it.points,
+  })
+
+  VersionForm { name: version.name, questions }
+}
