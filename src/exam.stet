@@ -74,8 +74,12 @@ pub fn Exam.detect(self, marks: [Bubbles]) -> Detection {
   var leaders = List<Size>()
   for at, agreement in agreements {
     invariant every leader in leaders { leader < at and agreements[leader] == best }
-    invariant every i in 0..at { if agreements[i] == best { leaders.has(i) } }
+    invariant every i in 0..at {
+      if agreements[i] == best { leaders.has(i) }
+    }
+
     invariant if leaders.size >= 2 { leaders[0] < leaders[1] }
+
     if agreement == best { leaders.push(at) }
   }
 

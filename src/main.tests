@@ -2,14 +2,14 @@
 import server/access_test { Customer }
 import server/request_search
 import server/scenarios
-import ./helpers { add_course, log_in, sign_up, with_server }
+import ./helpers { add_course, add_quiz, log_in, sign_up, with_server }
 
 with scenarios
 
-// Creates one teacher, with a course.
+// Creates one teacher, with a course and an exam.
 fn set_up_customer(name: Str) -> Customer {
   (teacher, spare) = (sign_up(name), log_in(name))
-  _ = add_course(teacher)
+  _ = add_quiz(teacher, add_course(teacher), "{name}'s quiz")
   Customer { people: [teacher], leavers: [(spare, spare.new_request("POST", "/logout", ""))] }
 }
 

@@ -1,0 +1,78 @@
+// The routes for a course's exams. An exam never changes, so its grades always match its keys.
+import error
+import format
+import json { Json }
+import server/http { Created, Request, Response, SignedIn }
+import server/private_rows { Private }
+import server/verbs { Verbs }
+import ./access
+import ./exam { Exam }
+import ./exam_form { ExamForm, VersionForm }
+import ./question { Points }
+import ./state { database }
+
+pub fn add_routes(edit router: http.Router<Text>) {
+  router.with(http.Options { max_body: 2 << 20 }, group => {
+    group.write("POST /courses/:course/exams", create)
+  })
+
+  router.read("GET /courses/:course/exams", list)
+  router.read("GET /courses/:course/exams/:exam_id", show)
+  router.write("DELETE /courses/:course/exams/:exam_id", delete)
+}
+
+data Summary is Json { id: Text, name: Text, options: Int, question_count: Int, maximum: Points }
+
+fn summary(id: Str, exam: Exam) -> Summary {
+  Summary {
+    id,
+    name: exam.name,
+    options: exam.options,
+    question_count: exam.question_count,
+    maximum: exam.maximum,
+  }
+}
+
+fn create(caller: SignedIn<Text>, request: Request, course: Str, form: ExamForm) -> Response {
+  new = form.to_exam()
+  database.write(request, caller, (state, tx) => {
+    _ = access.teacher(state, tx.user_id, course)
+    (id, stored) = (tx.new_id(), Private(course, new))
+    if state.exams.has_conflict((course, id), stored) {
+      fail error.conflict("The course already has an exam with that name.", code: "name_taken")
+    }
+
+    state.exams.insert((course, id), stored)
+    Created(summary(id, new)).respond()
+  })
+}
+
+data ExamList is Json { exams: List<Summary> }
+
+fn list(caller: SignedIn<Text>, request: Request, course: Str) -> ExamList {
+  database.read(request, state => {
+    teacher = access.teacher(state, caller.id, course)
+    rows = state.exams.all().under(course).to_list()
+    ExamList { exams: rows.map((((_, id), stored)) => summary(id, teacher.open(stored))) }
+  })
+}
+
+data ExamWithKeys is Json { summary: format.Flat<Summary>, versions: List<VersionForm> }
+
+fn show(caller: SignedIn<Text>, request: Request, course: Str, exam_id: Str) -> ExamWithKeys {
+  database.read(request, state => {
+    found = access.teacher(state, caller.id, course).exam(state, exam_id)
+    ExamWithKeys {
+      summary: format.Flat(summary(exam_id, found)),
+      versions: found.versions.map(version => exam_form.version_form(version)),
+    }
+  })
+}
+
+fn delete(caller: SignedIn<Text>, request: Request, course: Str, exam_id: Str) -> Response {
+  database.write(request, caller, (state, tx) => {
+    _ = access.teacher(state, tx.user_id, course).exam(state, exam_id)
+    state.exams.remove((course, exam_id))
+    http.empty(204)
+  })
+}
