@@ -3,7 +3,8 @@
 import error
 import server/private_rows { Private, Reader }
 import ./exam { Exam }
-import ./state { State }
+import ./outcome { Status }
+import ./state { Sheet, State }
 
 // A course's teacher. The field is private, so that handlers can't read a row themselves.
 pub check Teacher { reader: Reader }
@@ -17,11 +18,35 @@ pub fn teacher(state: State, user_id: Str, course: Str) -> Teacher {
   Teacher { reader: private_rows.read_as(course) }
 }
 
-// A row is only ever found under its own course's key, so it's a bug if it belongs to another.
-pub fn Teacher.open<T: Copy>(self, stored: Private<T>) -> T {
-  stored.read(@reader) else panic("a row belongs to the course in its key")
-}
+pub fn Teacher.open<T: Copy>(self, stored: Private<T>) -> T { open(@reader, stored) }
 
 pub fn Teacher.exam(self, state: State, id: Str) -> Exam {
   @open(error.found(state.exams.get((@reader.owner, id))))
+}
+
+// Someone who may add sheets to a course. The files count against `teacher`'s quota.
+pub check Uploader { reader: Reader, pub teacher: Text }
+
+pub fn uploader(state: State, user_id: Str, course: Str) -> Uploader {
+  Uploader { reader: teacher(state, user_id, course).reader, teacher: user_id }
+}
+
+// Returns the exam's id too. The exam has the keys, so grade with it and don't show it.
+pub fn Uploader.exam_named(self, state: State, name: Str) -> (Text, Exam) {
+  ((_, id), stored) =
+    state.exams.find(it => it.name, (@reader.owner, name)) else fail no_such_exam()
+  (id, open(@reader, stored))
+}
+
+pub fn Uploader.status(self, stored: Private<Sheet>) -> Status {
+  open(@reader, stored).outcome.status()
+}
+
+pub fn no_such_exam() -> error.Error {
+  error.new(404, "The course has no exam with that name.", code: "no_such_exam")
+}
+
+// A row is only ever found under its own course's key, so it's a bug if it belongs to another.
+fn open<T: Copy>(reader: Reader, stored: Private<T>) -> T {
+  stored.read(reader) else panic("a row belongs to the course in its key")
 }

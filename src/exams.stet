@@ -73,6 +73,7 @@ fn delete(caller: SignedIn<Text>, request: Request, course: Str, exam_id: Str) -
   database.write(request, caller, (state, tx) => {
     _ = access.teacher(state, tx.user_id, course).exam(state, exam_id)
     state.exams.remove((course, exam_id))
+    _ = state.sheets.remove_range(:under((course, exam_id)))
     http.empty(204)
   })
 }

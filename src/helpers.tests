@@ -1,6 +1,7 @@
 // Steps that the tests of the routes share.
 import json
-import server/scenarios { TestClient, anonymous, as_user }
+import multipart
+import server/scenarios { Reply, TestClient, anonymous, as_user }
 import ./main
 
 pub fn with_server(scene: fn()) { scenarios.run(main.main, scene) }
@@ -35,4 +36,39 @@ pub fn quiz_json(name: Str) -> Text {
 // Returns the new exam's path.
 pub fn add_quiz(teacher: TestClient, course: Str, name: Str = "Quiz") -> Text {
   "{course}/exams/{teacher.post("{course}/exams", quiz_json(name)).text_at("id")}"
+}
+
+// A sheet of the quiz that's red's, and earns all 4 points.
+pub const perfect = "1000\n0100\n0011\n"
+
+// One that's green's, and earns 3 points.
+pub const partial = "0100\n0010\n1000\n"
+
+// One on which red and blue tie.
+pub const tied = "1000\n0001\n0000\n"
+
+// The name and contents of a student's file.
+pub fn sheet(student: Str, rows: Str) -> (Text, Text) {
+  ("{student}.txt", "student: {student}\n{rows}")
+}
+
+pub fn send_form(client: TestClient, course: Str, parts: [multipart.Part]) -> Reply {
+  form = multipart.encode(parts) catch e { panic("the form can't be encoded: {e}") }
+  client.with_header("content-type", form.content_type)
+    .call_with_bytes("POST", "{course}/batches", form.body)
+}
+
+pub fn upload(client: TestClient, course: Str, files: [(Text, Text)], exam: Str = "Quiz") -> Reply {
+  var parts: List<multipart.Part> = [:field("exam", exam)]
+  for (name, content) in files { parts.push(:file("sheet", name, "text/plain", content)) }
+  send_form(client, course, parts)
+}
+
+// Starts a server on which Ann has a course with the quiz, and passes her and those two paths.
+pub fn with_quiz(scene: fn(TestClient, Str, Str)) {
+  with_server(() => {
+    ann = sign_up("ann")
+    course = add_course(ann)
+    scene(ann, course, add_quiz(ann, course))
+  })
 }

@@ -11,17 +11,20 @@ import server/private_rows
 import server/saved_state
 import ./access
 import ./accounts
+import ./batches
 import ./courses
 import ./exams
 import ./state { database }
 
-// A course's private rows can only be read by way of these functions, whose claims say for whom.
-claim never uses private_rows.read_as except [access.teacher]
+// A course's private rows can only be read by the rules, or by way of these functions in
+// access.stet, whose claims say for whom.
+claim never uses private_rows.read_as except [access.teacher, state.State.rules]
 
 fn add_routes(edit router: http.Router<Text>) {
   accounts.add_routes(edit router)
   courses.add_routes(edit router)
   exams.add_routes(edit router)
+  batches.add_routes(edit router)
   router.health("/healthz", () => true)
 }
 

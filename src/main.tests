@@ -2,14 +2,18 @@
 import server/access_test { Customer }
 import server/request_search
 import server/scenarios
-import ./helpers { add_course, add_quiz, log_in, sign_up, with_server }
+import ./helpers {
+  add_course, add_quiz, log_in, perfect, sheet, sign_up, tied, upload, with_server,
+}
 
 with scenarios
 
-// Creates one teacher, with a course and an exam.
+// Creates one teacher, with a course, an exam and some sheets.
 fn set_up_customer(name: Str) -> Customer {
   (teacher, spare) = (sign_up(name), log_in(name))
-  _ = add_quiz(teacher, add_course(teacher), "{name}'s quiz")
+  (course, exam) = (add_course(teacher), "{name}'s quiz")
+  _ = add_quiz(teacher, course, exam)
+  _ = upload(teacher, course, [sheet("{name}-1", perfect), sheet("{name}-2", tied)], exam)
   Customer { people: [teacher], leavers: [(spare, spare.new_request("POST", "/logout", ""))] }
 }
 

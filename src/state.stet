@@ -1,9 +1,11 @@
 // The stored data, and the rules that it follows. Rows are kept in memory, and each change is
 // synced to a log on disk before its response is sent.
+import server/attachments
 import server/private_rows { Private }
 import server/saved_state { Tx }
 import server/store
 import ./exam { Exam, Name }
+import ./outcome { Outcome }
 
 // Whoever creates a course is its teacher.
 pub data Course { name: Name, teacher: Text }
@@ -22,12 +24,18 @@ pub ExamIndexes is store.Indexes<(Text, Text), Private<Exam>> {
   }
 }
 
+// An uploaded file, and what became of it. The file is kept for as long as this row is.
+pub data Sheet { file_name: Text, file: attachments.File, uploaded_at: Moment, outcome: Outcome }
+
 // A `Private` row is owned by its course, and can only be read through access.stet.
 pub type State {
   pub courses: store.Table<Text, Course, store.InMemory, CourseIndexes> = store.Table(),
 
   // By course and id.
   pub exams: store.Table<(Text, Text), Private<Exam>, store.InMemory, ExamIndexes> = store.Table(),
+
+  // By course, exam and id.
+  pub sheets: store.Table<(Text, Text, Text), Private<Sheet>> = store.Table(),
 }
 
 pub State is store.Tables
@@ -40,11 +48,12 @@ pub const database = saved_state.Database<State>.new()
 
 pub State is saved_state.Stored {
   keeps_members = true
+  keeps_files = true
 
   // This runs after every change, whichever route made it. If a rule is broken, nothing is saved.
   fn rules(before: State, after: State, edit tx: Tx) {
     // A new table won't compile until it's listed here.
-    State { courses, exams } = after
+    State { courses, exams, sheets } = after
 
     by_teacher = courses.all_old_rows(before.courses, course => course.teacher == tx.user_id)
       and courses.all_new_values(before.courses, course => course.teacher, id => id == tx.user_id)
@@ -59,6 +68,29 @@ pub State is saved_state.Stored {
     exams_are_fixed = exams.all_changes(before.exams, (_, was, new) => was is none or new is none)
     tx.guard_rule("an exam never changes", exams_are_fixed)
 
+    own_sheets = sheets.all_changes(
+      before.sheets,
+      ((course, _, _), _, _) => before.is_teacher(tx.user_id, course),
+    )
+    tx.guard_rule("only a course's teacher can change its sheets", own_sheets)
+
+    rightly_graded = sheets.all_changes(before.sheets, ((course, exam_id, _), _, new) => {
+      stored = new else return true
+      reader = private_rows.read_as(course)
+      stored.read(reader) is some(sheet)
+        and exams.get((course, exam_id)) is some(stored_exam)
+        and stored_exam.read(reader) is some(exam)
+        and sheet.outcome.is_right_for(exam)
+    })
+
+    tx.guard_rule("a sheet's outcome follows from its marks and its exam's keys", rightly_graded)
+
+    no_strays = exams.all_changes(
+      before.exams,
+      (key, _, new) => new is not none or sheets.count_under(key) == 0,
+    )
+    tx.guard_rule("an exam's sheets are deleted with it", no_strays)
+
     // A quota has a message, so going over it gets 409 and that text, and not 500.
     tx.guard_rule(
       "a teacher has at most 200 courses",
@@ -70,6 +102,15 @@ pub State is saved_state.Stored {
       "a course has at most 200 exams",
       exams.all_changes(before.exams, ((course, _), _, _) => exams.count_under(course) <= 200),
       message: "A course can have at most 200 exams.",
+    )
+
+    tx.guard_rule(
+      "an exam has at most 10,000 sheets",
+      sheets.all_changes(
+        before.sheets,
+        ((course, exam_id, _), _, _) => sheets.count_under((course, exam_id)) <= 10_000,
+      ),
+      message: "An exam can have at most 10,000 sheets.",
     )
   }
 }

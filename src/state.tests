@@ -2,7 +2,9 @@
 // would notice if a rule were weakened or removed.
 
 import ./exam { Version }
-import ./question { Question }
+import ./outcome { Grade }
+import ./question { Points, Question }
+import ./scan { Scan }
 
 fn course_of(teacher: Str) -> Course { Course { name: "Biology", teacher } }
 
@@ -16,11 +18,27 @@ fn exam_in(course: Str, name: Name) -> Private<Exam> {
   Private(course, Exam { name, options: 2, question_count: 1, maximum: 1, versions })
 }
 
-// Ann teaches the course "bio", which has the exam "quiz".
+fn sheet_in(course: Str, take outcome: Outcome) -> Private<Sheet> {
+  Private(course, Sheet {
+    file_name: "a.txt",
+    file: attachments.fake_file(),
+    uploaded_at: Moment.epoch(),
+    outcome,
+  })
+}
+
+// The outcome of marking A, which is right if `total` is 1.
+fn graded(total: Points) -> Outcome {
+  :graded(Scan { student: "s1", marks: [1] }, Grade { version: 0, total })
+}
+
+// Ann teaches the course "bio", which has the exams "quiz" and "final". The final has one sheet.
 fn sample_state() -> State {
   var state = State {}
   state.courses.insert("bio", course_of("ann"))
   state.exams.insert(("bio", "quiz"), exam_in("bio", "Quiz"))
+  state.exams.insert(("bio", "final"), exam_in("bio", "Final"))
+  state.sheets.insert(("bio", "final", "s1"), sheet_in("bio", graded(1)))
   state
 }
 
@@ -64,10 +82,44 @@ test "an exam never changes" {
 }
 
 test "a course has at most 200 exams" {
-  added = each(199, 200)
+  added = each(198, 199)
   is_within = is_allowed("ann", state => {
     for i in 0..added { state.exams.insert(("bio", "{i}"), exam_in("bio", "{i}")) }
   })
 
-  expect is_within == (added == 199)
+  expect is_within == (added == 198)
+}
+
+test "only a course's teacher can change its sheets" {
+  user = each("ann", "bo")
+  may_add = is_allowed(
+    user,
+    state => state.sheets.insert(("bio", "quiz", "s2"), sheet_in("bio", graded(1))),
+  )
+  expect may_add == (user == "ann")
+  expect is_allowed(user, state => state.sheets.remove(("bio", "final", "s1"))) == (user == "ann")
+}
+
+test "a sheet's outcome follows from its marks and its exam's keys" {
+  (exam_id, owner, total) =
+    each(("quiz", "bio", Points(2)), ("gone", "bio", Points(1)), ("quiz", "art", Points(1)))
+  expect not is_allowed(
+    "ann",
+    state => state.sheets.insert(("bio", exam_id, "s2"), sheet_in(owner, graded(total))),
+  )
+}
+
+test "an exam's sheets are deleted with it" {
+  expect not is_allowed("ann", state => state.exams.remove(("bio", "final")))
+}
+
+test "an exam has at most 10,000 sheets" {
+  added = each(10_000, 10_001)
+  is_within = is_allowed("ann", state => {
+    for i in 0..added {
+      state.sheets.insert(("bio", "quiz", "{i}"), sheet_in("bio", graded(1)))
+    }
+  })
+
+  expect is_within == (added == 10_000)
 }

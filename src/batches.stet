@@ -1,0 +1,133 @@
+// The route that takes a batch of sheet files. A batch is saved whole or not at all.
+import codec
+import error
+import json { Json }
+import multipart
+import sha256
+import server/attachments
+import server/http { Request, SignedIn }
+import server/private_rows { Private }
+import server/rules
+import server/verbs { Verbs }
+import ./access
+import ./exam { Exam }
+import ./outcome { Outcome, Status }
+import ./state { Sheet, State, database }
+
+const max_file_name_bytes = 255
+
+pub fn add_routes(edit router: http.Router<Text>) {
+  router.with(http.Options { max_body: 16 << 20, time_limit: 120s }, group => {
+    group.write("POST /courses/:course/batches", submit)
+  })
+}
+
+// A file that has been assessed, and is ready to be saved.
+data Upload { id: Text, file_name: Text, outcome: Outcome }
+
+// It has no version or score, which would let whoever uploads work out the keys.
+data Receipt is Json { id: Text, file_name: Text, status: Status, problem: Text?, is_repeat: Bool }
+data BatchReceipt is Json { exam_id: Text, sheets: List<Receipt> }
+
+fn submit(
+  caller: SignedIn<Text>,
+  request: Request,
+  course: Str,
+  form: multipart.Form,
+) -> BatchReceipt {
+  exam_name = check_form(form)
+  (teacher, exam_id, exam) = database.read(request, state => {
+    uploader = access.uploader(state, caller.id, course)
+    (id, found) = uploader.exam_named(state, exam_name)
+    (uploader.teacher, id, found)
+  })
+
+  // This is done before the change, so that other writers don't wait for it.
+  uploads = request.compute(() => form.files.map(file => assess(exam_id, exam, file)))
+
+  contents = form.files.map(file => file.content[..])
+  (by, folder) = (rules.caller(caller), database.upload_folder())
+  attachments.create_many(by, teacher, folder, contents, database, (state, tx, files) => {
+    // The caller may have lost access since the read, or the exam may have been deleted.
+    uploader = access.uploader(state, tx.user_id, course)
+    if not state.exams.has((course, exam_id)) { fail access.no_such_exam() }
+
+    repeats = record(edit state, course, exam_id, uploads, files, tx.now)
+    var receipts = List<Receipt>()
+    for i, upload in uploads {
+      saved = state.sheets.get((course, exam_id, upload.id)) else panic("it's been recorded")
+      receipts.push(Receipt {
+        id: upload.id,
+        file_name: upload.file_name,
+        status: uploader.status(saved),
+        problem: upload.outcome.problem(),
+        is_repeat: repeats[i],
+      })
+    }
+
+    BatchReceipt { exam_id, sheets: receipts }
+  })
+}
+
+// Saves a sheet for each upload that doesn't have one yet. Returns which of them already did.
+fn record(
+  edit state: State,
+  course: Str,
+  exam_id: Str,
+  uploads: [Upload],
+  files: [attachments.File],
+  now: Moment,
+) -> List<Bool> {
+  require files.size == uploads.size
+  claim every upload in uploads { state.sheets.row((course, exam_id, upload.id)) is not none }
+  claim every key: (Text, Text, Text) {
+    if (old state).sheets.row(key) is not none {
+      identical(state.sheets.row(key), (old state).sheets.row(key))
+    }
+  }
+
+  var repeats = List<Bool>()
+  for i, upload in uploads {
+    is_repeat = state.sheets.has((course, exam_id, upload.id))
+    repeats.push(is_repeat)
+    if is_repeat { continue }
+
+    Upload { id, file_name, outcome } = upload
+    sheet = Sheet { file_name, file: files[i], uploaded_at: now, outcome }
+    state.sheets.insert((course, exam_id, id), Private(course, sheet))
+  }
+
+  repeats
+}
+
+// Returns the exam's name.
+fn check_form(form: multipart.Form) -> Text {
+  // A sheet that's sent without a file name arrives as a text field. Ignoring it would lose it.
+  [("exam", exam_name)] = form.fields.all else fail error.bad_request(
+    "Send the exam's name in one text field, exam, and each sheet as a file."
+  )
+
+  error.check(not form.files.is_empty(), "The batch has no files.")
+  error.check(
+    form.files.all(file => file.header.client_file_name.size <= max_file_name_bytes),
+    "A file's name can have at most {max_file_name_bytes} bytes.",
+  )
+
+  exam_name
+}
+
+fn assess(exam_id: Str, exam: Exam, file: multipart.UploadedFile) -> Upload {
+  file_name = file.header.client_file_name
+  Upload {
+    id: sheet_id(exam_id, file_name, file.content),
+    file_name,
+    outcome: outcome.assess(exam, file.content),
+  }
+}
+
+// The same file always gets the same id, so a batch can safely be sent again. The name counts too,
+// since two students' damaged files may have the same contents.
+fn sheet_id(exam_id: Str, file_name: Str, content: [u8]) -> Text {
+  digest = sha256.sha256(concat([sha256.sha256(content)[..], "{exam_id}/{file_name}"]))
+  codec.hex(digest[..16])
+}
