@@ -24,6 +24,10 @@ pub fn Teacher.exam(self, state: State, id: Str) -> Exam {
   @open(error.found(state.exams.get((@reader.owner, id))))
 }
 
+pub fn Teacher.sheet(self, state: State, exam_id: Str, id: Str) -> Sheet {
+  @open(error.found(state.sheets.get((@reader.owner, exam_id, id))))
+}
+
 // Someone who may add sheets to a course. The files count against `teacher`'s quota.
 pub check Uploader { reader: Reader, pub teacher: Text }
 

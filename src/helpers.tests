@@ -64,6 +64,11 @@ pub fn upload(client: TestClient, course: Str, files: [(Text, Text)], exam: Str 
   send_form(client, course, parts)
 }
 
+// Uploads one file for the quiz, and returns its sheet's id.
+pub fn add_sheet(client: TestClient, course: Str, file: (Text, Text)) -> Text {
+  upload(client, course, [file]).text_at("sheets.0.id")
+}
+
 // Starts a server on which Ann has a course with the quiz, and passes her and those two paths.
 pub fn with_quiz(scene: fn(TestClient, Str, Str)) {
   with_server(() => {

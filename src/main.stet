@@ -14,6 +14,7 @@ import ./accounts
 import ./batches
 import ./courses
 import ./exams
+import ./results
 import ./state { database }
 
 // A course's private rows can only be read by the rules, or by way of these functions in
@@ -25,6 +26,7 @@ fn add_routes(edit router: http.Router<Text>) {
   courses.add_routes(edit router)
   exams.add_routes(edit router)
   batches.add_routes(edit router)
+  results.add_routes(edit router)
   router.health("/healthz", () => true)
 }
 
@@ -38,7 +40,7 @@ fn main() {
   host = settings.host("HOST") else "127.0.0.1"
   port = settings.port("PORT") else 8080
 
-  http_config = http.Config { max_body: 65_536, logged_params: ["course", "exam_id"] }
+  http_config = http.Config { max_body: 65_536, logged_params: ["course", "exam_id", "id"] }
 
   // Check the settings first, since opening the data may upgrade it, and that can't be undone.
   http_config.validate(host)

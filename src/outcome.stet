@@ -41,6 +41,13 @@ pub fn Outcome.grade(self) -> Grade? {
   }
 }
 
+pub fn Outcome.scan(self) -> Scan? {
+  match self {
+    :graded(sheet, _) | :ambiguous(sheet, _) => sheet
+    :unreadable(_) => none
+  }
+}
+
 pub fn Outcome.student(self) -> Text? {
   match self {
     :graded(sheet, _) | :ambiguous(sheet, _) => sheet.student
