@@ -12,8 +12,14 @@ with scenarios
 fn set_up_customer(name: Str) -> Customer {
   (teacher, spare) = (sign_up(name), log_in(name))
   (course, exam) = (add_course(teacher), "{name}'s quiz")
-  _ = add_quiz(teacher, course, exam)
-  _ = upload(teacher, course, [sheet("{name}-1", perfect), sheet("{name}-2", tied)], exam)
+  quiz = add_quiz(teacher, course, exam)
+  batch = upload(
+    teacher,
+    course,
+    [sheet("{name}-1", perfect), sheet("{name}-2", tied), sheet("{name}-3", tied)],
+    exam,
+  )
+  _ = teacher.put("{quiz}/sheets/{batch.text_at("sheets.1.id")}/version", `{"version":"red"}`)
   Customer { people: [teacher], leavers: [(spare, spare.new_request("POST", "/logout", ""))] }
 }
 

@@ -31,6 +31,9 @@ test "an outcome that doesn't follow from the marks isn't right" {
     :graded(tied, Grade { version: 0, total: 1 }),
     :graded(Scan { student: "s1", marks: [1] }, Grade { version: 0, total: 1 }),
     :ambiguous(clear, [0, 1]),
+    :settled(clear, Grade { version: 0, total: 4 }),
+    :settled(tied, Grade { version: 0, total: 2 }),
+    :settled(tied, Grade { version: 4, total: 0 }),
   )
 
   expect not wrong.is_right_for(quiz())

@@ -1,8 +1,10 @@
-// The routes by which a teacher looks at an exam's sheets, and at those that are held for review.
+// The routes by which a teacher looks at an exam's sheets, and reviews those that are held.
+import error
 import format
 import json { Json }
 import server/attachments
 import server/http { Request, Response, SignedIn }
+import server/private_rows { Private }
 import server/verbs { Verbs }
 import ./access
 import ./bubbles
@@ -16,11 +18,12 @@ pub fn add_routes(edit router: http.Router<Text>) {
   router.read("GET /courses/:course/exams/:exam_id/review", review)
   router.read("GET /courses/:course/exams/:exam_id/sheets/:id", show)
   router.stream("GET /courses/:course/exams/:exam_id/sheets/:id/file", download)
+  router.write("PUT /courses/:course/exams/:exam_id/sheets/:id/version", settle)
   router.write("DELETE /courses/:course/exams/:exam_id/sheets/:id", delete)
 }
 
-// A graded sheet has a version and a total, an ambiguous one has the versions that tie, and an
-// unreadable one has a problem.
+// A graded or settled sheet has a version and a total, an ambiguous one has the versions that tie,
+// and an unreadable one has a problem.
 pub data SheetView is Json {
   id: Text,
   file_name: Text,
@@ -154,6 +157,32 @@ fn download(
     sheet.file_name,
     edit out,
   )
+}
+
+data Choice is Json { version: Text }
+
+fn settle(
+  caller: SignedIn<Text>,
+  request: Request,
+  course: Str,
+  exam_id: Str,
+  id: Str,
+  choice: Choice,
+) -> Response {
+  database.write(request, caller, (state, tx) => {
+    teacher = access.teacher(state, tx.user_id, course)
+    exam = teacher.exam(state, exam_id)
+    var sheet = teacher.sheet(state, exam_id, id)
+    named = exam.versions.find_where(version => version.name == choice.version)
+    at = error.check_field("version", named, "must name one of the exam's versions")
+    sheet.outcome = sheet.outcome.settled_as(exam, at) else fail error.conflict(
+      "Only a sheet on which versions tie can be settled.",
+      code: "not_tied",
+    )
+
+    state.sheets.put((course, exam_id, id), Private(course, sheet))
+    http.json_of(200, detail(exam, id, sheet))
+  })
 }
 
 fn delete(

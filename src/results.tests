@@ -65,3 +65,25 @@ test "deleting an exam deletes its sheets, and no other exam's" {
     expect ann.get("{other}/sheets/{kept}/file").body == sheet("s1", perfect).1
   })
 }
+
+test "a teacher can settle a tied sheet, and correct their choice" {
+  with_quiz((ann, course, quiz) => {
+    path = "{quiz}/sheets/{add_sheet(ann, course, sheet("s1", tied))}"
+    settled = ann.put("{path}/version", `{"version":"gold"}`)
+    expect settled.text_at("status") == "settled" and settled.json_at("total") == "0.00"
+    expect ann.get("{quiz}/review").int_at("sheets.size") == 0
+    expect ann.put("{path}/version", `{"version":"blue"}`).json_at("credits") == "[0.00,1.00,0.00]"
+    expect ann.put("{path}/version", `{"version":"pink"}`).text_at("field") == "version"
+
+    // Sending the file again doesn't undo the review.
+    expect upload(ann, course, [sheet("s1", tied)]).text_at("sheets.0.status") == "settled"
+    expect ann.get(path).text_at("version") == "blue"
+  })
+}
+
+test "a graded or unreadable sheet can't be settled" {
+  with_quiz((ann, course, quiz) => {
+    id = add_sheet(ann, course, sheet("s1", each(perfect, "")))
+    expect ann.put("{quiz}/sheets/{id}/version", `{"version":"red"}`).text_at("error") == "not_tied"
+  })
+}
