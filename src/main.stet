@@ -14,6 +14,7 @@ import ./accounts
 import ./batches
 import ./courses
 import ./exams
+import ./grades
 import ./results
 import ./state { database }
 
@@ -27,6 +28,7 @@ fn add_routes(edit router: http.Router<Text>) {
   exams.add_routes(edit router)
   batches.add_routes(edit router)
   results.add_routes(edit router)
+  grades.add_routes(edit router)
   router.health("/healthz", () => true)
 }
 
