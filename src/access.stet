@@ -1,10 +1,13 @@
 // Who may do what. Handlers look inside rows only through these functions, and don't test the
 // caller themselves.
+//
+// A course's teacher may do anything in it. Their assistants may list its exams and upload sheets.
 import error
 import server/private_rows { Private, Reader }
 import ./exam { Exam }
+import ./exam_form { Summary }
 import ./outcome { Status }
-import ./state { Sheet, State }
+import ./state { Course, Sheet, State }
 
 // A course's teacher. The field is private, so that handlers can't read a row themselves.
 pub check Teacher { reader: Reader }
@@ -14,11 +17,22 @@ pub fn teacher(state: State, user_id: Str, course: Str) -> Teacher {
   claim succeeds == (state.courses.row(course) is some(row) and row.teacher == user_id)
   claim if succeeds { result.reader.owner == course }
 
-  if not state.is_teacher(user_id, course) { fail error.not_found() }
+  if not state.is_teacher(user_id, course) {
+    if state.is_assistant(user_id, course) {
+      fail error.forbidden("Only the course's teacher can do that.")
+    }
+
+    fail error.not_found()
+  }
+
   Teacher { reader: private_rows.read_as(course) }
 }
 
 pub fn Teacher.open<T: Copy>(self, stored: Private<T>) -> T { open(@reader, stored) }
+
+pub fn Teacher.course(self, state: State) -> Course {
+  error.found(state.courses.get(@reader.owner))
+}
 
 pub fn Teacher.exam(self, state: State, id: Str) -> Exam {
   @open(error.found(state.exams.get((@reader.owner, id))))
@@ -32,7 +46,22 @@ pub fn Teacher.sheet(self, state: State, exam_id: Str, id: Str) -> Sheet {
 pub check Uploader { reader: Reader, pub teacher: Text }
 
 pub fn uploader(state: State, user_id: Str, course: Str) -> Uploader {
-  Uploader { reader: teacher(state, user_id, course).reader, teacher: user_id }
+  claim succeeds
+    == (state.courses.row(course) is some(row)
+      and (row.teacher == user_id or row.assistants.has(user_id)))
+  claim if succeeds { result.reader.owner == course }
+
+  found = error.found(state.courses.get(course))
+  if not (state.is_teacher(user_id, course) or state.is_assistant(user_id, course)) {
+    fail error.not_found()
+  }
+
+  Uploader { reader: private_rows.read_as(course), teacher: found.teacher }
+}
+
+pub fn Uploader.exam_summaries(self, state: State) -> List<Summary> {
+  rows = state.exams.all().under(@reader.owner).to_list()
+  rows.map((((_, id), stored)) => exam_form.summary(id, open(@reader, stored)))
 }
 
 // Returns the exam's id too. The exam has the keys, so grade with it and don't show it.

@@ -1,9 +1,9 @@
-// An exam as its teacher writes it, in JSON, and the checks that turn that into an Exam.
+// An exam as it's sent and shown in JSON, and the checks that turn one into an Exam.
 import error
 import json { Json }
 import ./bubbles { OptionCount }
 import ./exam { Exam, Name, Version, max_questions, max_versions }
-import ./question { Question, QuestionPoints }
+import ./question { Points, Question, QuestionPoints }
 
 // `correct` is the letters of the correct options, such as "B" or "AC".
 pub data QuestionForm is Json { correct: Text, points: QuestionPoints = 1 }
@@ -72,4 +72,23 @@ pub fn version_form(version: Version) -> VersionForm {
   })
 
   VersionForm { name: version.name, questions }
+}
+
+// An exam without its keys.
+pub data Summary is Json {
+  id: Text,
+  name: Text,
+  options: Int,
+  question_count: Int,
+  maximum: Points,
+}
+
+pub fn summary(id: Str, exam: Exam) -> Summary {
+  Summary {
+    id,
+    name: exam.name,
+    options: exam.options,
+    question_count: exam.question_count,
+    maximum: exam.maximum,
+  }
 }

@@ -6,9 +6,7 @@ import server/http { Created, Request, Response, SignedIn }
 import server/private_rows { Private }
 import server/verbs { Verbs }
 import ./access
-import ./exam { Exam }
-import ./exam_form { ExamForm, VersionForm }
-import ./question { Points }
+import ./exam_form { ExamForm, Summary, VersionForm, summary }
 import ./state { database }
 
 pub fn add_routes(edit router: http.Router<Text>) {
@@ -19,18 +17,6 @@ pub fn add_routes(edit router: http.Router<Text>) {
   router.read("GET /courses/:course/exams", list)
   router.read("GET /courses/:course/exams/:exam_id", show)
   router.write("DELETE /courses/:course/exams/:exam_id", delete)
-}
-
-data Summary is Json { id: Text, name: Text, options: Int, question_count: Int, maximum: Points }
-
-fn summary(id: Str, exam: Exam) -> Summary {
-  Summary {
-    id,
-    name: exam.name,
-    options: exam.options,
-    question_count: exam.question_count,
-    maximum: exam.maximum,
-  }
 }
 
 fn create(caller: SignedIn<Text>, request: Request, course: Str, form: ExamForm) -> Response {
@@ -51,9 +37,7 @@ data ExamList is Json { exams: List<Summary> }
 
 fn list(caller: SignedIn<Text>, request: Request, course: Str) -> ExamList {
   database.read(request, state => {
-    teacher = access.teacher(state, caller.id, course)
-    rows = state.exams.all().under(course).to_list()
-    ExamList { exams: rows.map((((_, id), stored)) => summary(id, teacher.open(stored))) }
+    ExamList { exams: access.uploader(state, caller.id, course).exam_summaries(state) }
   })
 }
 

@@ -21,6 +21,14 @@ pub fn add_course(teacher: TestClient) -> Text {
   "/courses/{reply.text_at("id")}"
 }
 
+// Signs up an assistant for the course. Returns them, and the path of their place in it.
+pub fn new_assistant(teacher: TestClient, course: Str, name: Str) -> (TestClient, Text) {
+  joined = anonymous().post("/join", "name={name}&password={name}+password", :form)
+  path = "{course}/assistants/{joined.text_at("id")}"
+  expect teacher.put(path, "").status() == 204
+  (as_user(name).with_login(joined), path)
+}
+
 // Four versions of three questions, which are worth 1, 1 and 2 points.
 pub fn quiz_json(name: Str) -> Text {
   versions = `

@@ -20,7 +20,7 @@ import ./state { database }
 
 // A course's private rows can only be read by the rules, or by way of these functions in
 // access.stet, whose claims say for whom.
-claim never uses private_rows.read_as except [access.teacher, state.State.rules]
+claim never uses private_rows.read_as except [access.teacher, access.uploader, state.State.rules]
 
 fn add_routes(edit router: http.Router<Text>) {
   accounts.add_routes(edit router)
@@ -42,7 +42,10 @@ fn main() {
   host = settings.host("HOST") else "127.0.0.1"
   port = settings.port("PORT") else 8080
 
-  http_config = http.Config { max_body: 65_536, logged_params: ["course", "exam_id", "id"] }
+  http_config = http.Config {
+    max_body: 65_536,
+    logged_params: ["course", "exam_id", "id", "member"],
+  }
 
   // Check the settings first, since opening the data may upgrade it, and that can't be undone.
   http_config.validate(host)

@@ -3,12 +3,12 @@ import server/access_test { Customer }
 import server/request_search
 import server/scenarios
 import ./helpers {
-  add_course, add_quiz, log_in, perfect, sheet, sign_up, tied, upload, with_server,
+  new_assistant, add_course, add_quiz, log_in, perfect, sheet, sign_up, tied, upload, with_server,
 }
 
 with scenarios
 
-// Creates one teacher, with a course, an exam and some sheets.
+// Creates one teacher, with a course, assistants, an exam and some sheets.
 fn set_up_customer(name: Str) -> Customer {
   (teacher, spare) = (sign_up(name), log_in(name))
   (course, exam) = (add_course(teacher), "{name}'s quiz")
@@ -20,13 +20,29 @@ fn set_up_customer(name: Str) -> Customer {
     exam,
   )
   _ = teacher.put("{quiz}/sheets/{batch.text_at("sheets.1.id")}/version", `{"version":"red"}`)
-  Customer { people: [teacher], leavers: [(spare, spare.new_request("POST", "/logout", ""))] }
+  (assistant, _) = new_assistant(teacher, course, "{name}-assistant")
+  (former, place) = new_assistant(teacher, course, "{name}-former")
+  Customer {
+    people: [teacher, assistant],
+    refused: [
+      (assistant, "/courses/:course/* except /courses/:course/batches /courses/:course/exams"),
+    ],
+    leavers: [
+      (spare, spare.new_request("POST", "/logout", "")),
+      (former, teacher.new_request("DELETE", place, "")),
+    ],
+  }
 }
 
 // This fails if one teacher can see or change another's data.
 test "each route keeps teachers apart" {
   set_time_limit(5m)
-  access_test.run(with_server, set_up_customer)
+
+  // A member may assist several teachers, so any teacher who's given their id can add them.
+  exceptions: List<access_test.Exception> = [
+    :shared_input("PUT /courses/:course/assistants/:member", "member"),
+  ]
+  access_test.run(with_server, set_up_customer, exceptions)
 }
 
 // This sends thousands of generated requests, and fails if one breaks a rule in state.stet, causes

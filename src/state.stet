@@ -7,13 +7,16 @@ import server/store
 import ./exam { Exam, Name }
 import ./outcome { Outcome }
 
-// Whoever creates a course is its teacher.
-pub data Course { name: Name, teacher: Text }
+// Whoever creates a course is its teacher. `teacher` and `assistants` are members' ids.
+pub data Course { name: Name, teacher: Text, assistants: List<Text> = [] }
 
-pub data CourseIndexes { teacher: store.Index<Text> }
+pub data CourseIndexes { teacher: store.Index<Text>, assistant: store.Index<Text> }
 
 pub CourseIndexes is store.Indexes<Text, Course> {
-  fn add_keys(edit self, _id: Text, course: Course) { @teacher.add(course.teacher) }
+  fn add_keys(edit self, _id: Text, course: Course) {
+    @teacher.add(course.teacher)
+    for assistant in course.assistants { @assistant.add(assistant) }
+  }
 }
 
 pub data ExamIndexes { name: store.Index<(Text, Text)> }
@@ -44,6 +47,10 @@ pub fn State.is_teacher(self, user_id: Str, course: Str) -> Bool {
   @courses.get(course) is some(row) and row.teacher == user_id
 }
 
+pub fn State.is_assistant(self, user_id: Str, course: Str) -> Bool {
+  @courses.get(course) is some(row) and row.assistants.has(user_id)
+}
+
 pub const database = saved_state.Database<State>.new()
 
 pub State is saved_state.Stored {
@@ -68,11 +75,15 @@ pub State is saved_state.Stored {
     exams_are_fixed = exams.all_changes(before.exams, (_, was, new) => was is none or new is none)
     tx.guard_rule("an exam never changes", exams_are_fixed)
 
-    own_sheets = sheets.all_changes(
-      before.sheets,
-      ((course, _, _), _, _) => before.is_teacher(tx.user_id, course),
+    own_sheets = sheets.all_changes(before.sheets, ((course, _, _), was, _) => {
+      before.is_teacher(tx.user_id, course)
+        or (was is none and before.is_assistant(tx.user_id, course))
+    })
+
+    tx.guard_rule(
+      "a course's uploaders can add sheets, and only its teacher can change one",
+      own_sheets,
     )
-    tx.guard_rule("only a course's teacher can change its sheets", own_sheets)
 
     rightly_graded = sheets.all_changes(before.sheets, ((course, exam_id, _), _, new) => {
       stored = new else return true
@@ -96,6 +107,16 @@ pub State is saved_state.Stored {
       "a teacher has at most 200 courses",
       courses.count_by(it => it.teacher, tx.user_id) <= 200,
       message: "A teacher can have at most 200 courses.",
+    )
+
+    tx.guard_rule(
+      "a course has at most 100 assistants",
+      courses.all_new_values(
+        before.courses,
+        course => course.assistants.size,
+        count => count <= 100,
+      ),
+      message: "A course can have at most 100 assistants.",
     )
 
     tx.guard_rule(

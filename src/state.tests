@@ -32,10 +32,11 @@ fn graded(total: Points) -> Outcome {
   :graded(Scan { student: "s1", marks: [1] }, Grade { version: 0, total })
 }
 
-// Ann teaches the course "bio", which has the exams "quiz" and "final". The final has one sheet.
+// Ann teaches the course "bio", and Tom assists. It has the exams "quiz" and "final", and the final
+// has one sheet.
 fn sample_state() -> State {
   var state = State {}
-  state.courses.insert("bio", course_of("ann"))
+  state.courses.insert("bio", Course { ..course_of("ann"), assistants: ["tom"] })
   state.exams.insert(("bio", "quiz"), exam_in("bio", "Quiz"))
   state.exams.insert(("bio", "final"), exam_in("bio", "Final"))
   state.sheets.insert(("bio", "final", "s1"), sheet_in("bio", graded(1)))
@@ -70,7 +71,7 @@ test "a teacher has at most 200 courses" {
 }
 
 test "only a course's teacher can add or remove its exams" {
-  user = each("ann", "bo")
+  user = each("ann", "tom", "bo")
   may_add = is_allowed(user, state => state.exams.insert(("bio", "new"), exam_in("bio", "New")))
   expect may_add == (user == "ann")
   expect is_allowed(user, state => state.exams.remove(("bio", "quiz"))) == (user == "ann")
@@ -90,13 +91,11 @@ test "a course has at most 200 exams" {
   expect is_within == (added == 198)
 }
 
-test "only a course's teacher can change its sheets" {
-  user = each("ann", "bo")
-  may_add = is_allowed(
-    user,
-    state => state.sheets.insert(("bio", "quiz", "s2"), sheet_in("bio", graded(1))),
-  )
-  expect may_add == (user == "ann")
+test "a course's uploaders can add sheets, and only its teacher can change one" {
+  user = each("ann", "tom", "bo")
+  added = sheet_in("bio", graded(1))
+  expect is_allowed(user, state => state.sheets.insert(("bio", "quiz", "s2"), added))
+    == (user != "bo")
   expect is_allowed(user, state => state.sheets.remove(("bio", "final", "s1"))) == (user == "ann")
 }
 
@@ -122,4 +121,10 @@ test "an exam has at most 10,000 sheets" {
   })
 
   expect is_within == (added == 10_000)
+}
+
+test "a course has at most 100 assistants" {
+  count = each(100, 101)
+  course = Course { ..course_of("ann"), assistants: List.filled_by(count, i => "m{i}") }
+  expect is_allowed("ann", state => state.courses.put("bio", course)) == (count == 100)
 }
