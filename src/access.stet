@@ -1,8 +1,12 @@
 // Who may do what. Handlers look inside rows only through these functions, and don't test the
 // caller themselves.
 //
-// A course's teacher may do anything in it. Their assistants may list its exams and upload sheets.
+// A course's teacher may do anything in it. Their assistants may list its exams and upload sheets,
+// and its scanner keys may only upload.
 import error
+import server/api_keys
+import server/http { SignedIn }
+import server/members { Members }
 import server/private_rows { Private, Reader }
 import ./exam { Exam }
 import ./exam_form { Summary }
@@ -43,20 +47,25 @@ pub fn Teacher.sheet(self, state: State, exam_id: Str, id: Str) -> Sheet {
 }
 
 // Someone who may add sheets to a course. The files count against `teacher`'s quota.
-pub check Uploader { reader: Reader, pub teacher: Text }
+pub check Uploader { reader: Reader, is_scanner: Bool, pub teacher: Text }
 
-pub fn uploader(state: State, user_id: Str, course: Str) -> Uploader {
+pub fn uploader(state: State, everyone: Members, caller: SignedIn<Text>, course: Str) -> Uploader {
   claim succeeds
     == (state.courses.row(course) is some(row)
-      and (row.teacher == user_id or row.assistants.has(user_id)))
+      and (row.teacher == caller.id
+        or row.assistants.has(caller.id)
+        or api_keys.team_of(everyone, caller) == course))
   claim if succeeds { result.reader.owner == course }
 
   found = error.found(state.courses.get(course))
-  if not (state.is_teacher(user_id, course) or state.is_assistant(user_id, course)) {
+  is_scanner = api_keys.team_of(everyone, caller) == course
+  if not (is_scanner
+      or state.is_teacher(caller.id, course)
+      or state.is_assistant(caller.id, course)) {
     fail error.not_found()
   }
 
-  Uploader { reader: private_rows.read_as(course), teacher: found.teacher }
+  Uploader { reader: private_rows.read_as(course), is_scanner, teacher: found.teacher }
 }
 
 pub fn Uploader.exam_summaries(self, state: State) -> List<Summary> {
@@ -71,8 +80,10 @@ pub fn Uploader.exam_named(self, state: State, name: Str) -> (Text, Exam) {
   (id, open(@reader, stored))
 }
 
-pub fn Uploader.status(self, stored: Private<Sheet>) -> Status {
-  open(@reader, stored).outcome.status()
+// A scanner isn't told. Otherwise anyone who copied its key from the station could work out the
+// answers, by seeing which made-up sheets tie.
+pub fn Uploader.status(self, stored: Private<Sheet>) -> Status? {
+  if @is_scanner { none } else { open(@reader, stored).outcome.status() }
 }
 
 pub fn no_such_exam() -> error.Error {

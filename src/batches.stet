@@ -17,16 +17,16 @@ import ./state { Sheet, State, database }
 const max_file_name_bytes = 255
 
 pub fn add_routes(edit router: http.Router<Text>) {
-  router.with(http.Options { max_body: 16 << 20, time_limit: 120s }, group => {
-    group.write("POST /courses/:course/batches", submit)
-  })
+  // A scanner's key is a team key, whose team is its course. No other route accepts one.
+  options = http.Options { max_body: 16 << 20, time_limit: 120s, caller_kinds: ["_", "team_key"] }
+  router.with(options, group => { group.write("POST /courses/:course/batches", submit) })
 }
 
 // A file that has been assessed, and is ready to be saved.
 data Upload { id: Text, file_name: Text, outcome: Outcome }
 
-// It has no version or score, which would let whoever uploads work out the keys.
-data Receipt is Json { id: Text, file_name: Text, status: Status, problem: Text?, is_repeat: Bool }
+// It has no version or score, since only the teacher may see those.
+data Receipt is Json { id: Text, file_name: Text, status: Status?, problem: Text?, is_repeat: Bool }
 data BatchReceipt is Json { exam_id: Text, sheets: List<Receipt> }
 
 fn submit(
@@ -36,8 +36,9 @@ fn submit(
   form: multipart.Form,
 ) -> BatchReceipt {
   exam_name = check_form(form)
+  everyone = database.members()
   (teacher, exam_id, exam) = database.read(request, state => {
-    uploader = access.uploader(state, caller.id, course)
+    uploader = access.uploader(state, everyone, caller, course)
     (id, found) = uploader.exam_named(state, exam_name)
     (uploader.teacher, id, found)
   })
@@ -49,7 +50,7 @@ fn submit(
   (by, folder) = (rules.caller(caller), database.upload_folder())
   attachments.create_many(by, teacher, folder, contents, database, (state, tx, files) => {
     // The caller may have lost access since the read, or the exam may have been deleted.
-    uploader = access.uploader(state, tx.user_id, course)
+    uploader = access.uploader(state, tx.members, caller, course)
     if not state.exams.has((course, exam_id)) { fail access.no_such_exam() }
 
     repeats = record(edit state, course, exam_id, uploads, files, tx.now)

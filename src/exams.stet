@@ -36,8 +36,9 @@ fn create(caller: SignedIn<Text>, request: Request, course: Str, form: ExamForm)
 data ExamList is Json { exams: List<Summary> }
 
 fn list(caller: SignedIn<Text>, request: Request, course: Str) -> ExamList {
+  everyone = database.members()
   database.read(request, state => {
-    ExamList { exams: access.uploader(state, caller.id, course).exam_summaries(state) }
+    ExamList { exams: access.uploader(state, everyone, caller, course).exam_summaries(state) }
   })
 }
 

@@ -29,6 +29,17 @@ pub fn new_assistant(teacher: TestClient, course: Str, name: Str) -> (TestClient
   (as_user(name).with_login(joined), path)
 }
 
+// Makes a scanner key for the course. Returns a client that sends it, and the key's path.
+pub fn new_scanner(teacher: TestClient, course: Str) -> (TestClient, Text) {
+  body = json.object()
+    .put("label", "{teacher.name}'s scanner")
+    .put("password", "{teacher.name} password")
+  made = teacher.post("{course}/scanner-keys", body.finish())
+  scanner =
+    as_user("{teacher.name}-scanner").with_header("authorization", "Bearer {made.text_at("key")}")
+  (scanner, "{course}/scanner-keys/{made.text_at("id")}")
+}
+
 // Four versions of three questions, which are worth 1, 1 and 2 points.
 pub fn quiz_json(name: Str) -> Text {
   versions = `

@@ -16,6 +16,7 @@ import ./courses
 import ./exams
 import ./grades
 import ./results
+import ./scanners
 import ./state { database }
 
 // A course's private rows can only be read by the rules, or by way of these functions in
@@ -29,6 +30,7 @@ fn add_routes(edit router: http.Router<Text>) {
   batches.add_routes(edit router)
   results.add_routes(edit router)
   grades.add_routes(edit router)
+  scanners.add_routes(edit router)
   router.health("/healthz", () => true)
 }
 

@@ -3,12 +3,13 @@ import server/access_test { Customer }
 import server/request_search
 import server/scenarios
 import ./helpers {
-  new_assistant, add_course, add_quiz, log_in, perfect, sheet, sign_up, tied, upload, with_server,
+  new_assistant, new_scanner, add_course, add_quiz, log_in, perfect, sheet, sign_up, tied, upload,
+  with_server,
 }
 
 with scenarios
 
-// Creates one teacher, with a course, assistants, an exam and some sheets.
+// Creates one teacher, with a course, assistants, scanners, an exam and some sheets.
 fn set_up_customer(name: Str) -> Customer {
   (teacher, spare) = (sign_up(name), log_in(name))
   (course, exam) = (add_course(teacher), "{name}'s quiz")
@@ -22,14 +23,18 @@ fn set_up_customer(name: Str) -> Customer {
   _ = teacher.put("{quiz}/sheets/{batch.text_at("sheets.1.id")}/version", `{"version":"red"}`)
   (assistant, _) = new_assistant(teacher, course, "{name}-assistant")
   (former, place) = new_assistant(teacher, course, "{name}-former")
+  (scanner, _) = new_scanner(teacher, course)
+  (old_scanner, old_key) = new_scanner(teacher, course)
   Customer {
-    people: [teacher, assistant],
+    people: [teacher, assistant, scanner],
     refused: [
       (assistant, "/courses/:course/* except /courses/:course/batches /courses/:course/exams"),
+      (scanner, "/courses/* except /courses/:course/batches"),
     ],
     leavers: [
       (spare, spare.new_request("POST", "/logout", "")),
       (former, teacher.new_request("DELETE", place, "")),
+      (old_scanner, teacher.new_request("DELETE", old_key, "")),
     ],
   }
 }

@@ -1,6 +1,8 @@
 // The stored data, and the rules that it follows. Rows are kept in memory, and each change is
 // synced to a log on disk before its response is sent.
+import server/api_keys
 import server/attachments
+import server/members { Members }
 import server/private_rows { Private }
 import server/saved_state { Tx }
 import server/store
@@ -51,6 +53,11 @@ pub fn State.is_assistant(self, user_id: Str, course: Str) -> Bool {
   @courses.get(course) is some(row) and row.assistants.has(user_id)
 }
 
+fn is_scanner(everyone: Members, user_id: Str, course: Str) -> Bool {
+  key_id = user_id.strip_prefix("key:") else return false
+  api_keys.list(everyone, :team(course)).any(key => key.id == key_id)
+}
+
 pub const database = saved_state.Database<State>.new()
 
 pub State is saved_state.Stored {
@@ -77,7 +84,9 @@ pub State is saved_state.Stored {
 
     own_sheets = sheets.all_changes(before.sheets, ((course, _, _), was, _) => {
       before.is_teacher(tx.user_id, course)
-        or (was is none and before.is_assistant(tx.user_id, course))
+        or (was is none
+          and (before.is_assistant(tx.user_id, course)
+            or is_scanner(tx.members, tx.user_id, course)))
     })
 
     tx.guard_rule(

@@ -92,10 +92,10 @@ test "a course has at most 200 exams" {
 }
 
 test "a course's uploaders can add sheets, and only its teacher can change one" {
-  user = each("ann", "tom", "bo")
+  user = each("ann", "tom", "bo", "key:unknown")
   added = sheet_in("bio", graded(1))
   expect is_allowed(user, state => state.sheets.insert(("bio", "quiz", "s2"), added))
-    == (user != "bo")
+    == (user is "ann" | "tom")
   expect is_allowed(user, state => state.sheets.remove(("bio", "final", "s1"))) == (user == "ann")
 }
 
