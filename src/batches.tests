@@ -1,5 +1,9 @@
-import server/scenarios
-import ./helpers { partial, perfect, send_form, sheet, tied, upload, with_quiz }
+import tasks
+import server/scenarios { power_loss, start }
+import ./helpers {
+  quiz_json, new_assistant, new_scanner, partial, perfect, send_form, sheet, tied, upload,
+  with_quiz,
+}
 
 with scenarios
 
@@ -57,5 +61,54 @@ test "a file is taken whatever its field is called, and refused if its name is e
     expect named.text_at("sheets.0.status") == "graded"
     nameless = client.call_with_bytes("POST", "{course}/batches", form.body.replace("NAME", ""))
     expect nameless.status() == 400
+  })
+}
+
+// `simulate` runs this many times, with a crash, a power loss or a disk fault at each write in
+// turn.
+test "whatever fails, a batch is kept whole or not at all, and a retry saves nothing twice" {
+  set_time_limit(5m)
+  with_quiz((ann, course, quiz) => {
+    files = [sheet("s1", perfect), sheet("s2", tied)]
+    first = simulate(() => upload(ann, course, files))
+    saved = ann.get("{quiz}/sheets").int_at("sheets.size")
+    expect saved == 2 or (saved == 0 and first.end is not :status(200))
+
+    retry = upload(ann, course, files)
+    power_loss()
+    start([])
+    expect ann.get("{quiz}/sheets").int_at("sheets.size") == 2
+    for i, (_, content) in files {
+      expect ann.get("{quiz}/sheets/{retry.text_at("sheets.{i}.id")}/file").body == content
+    }
+  })
+}
+
+// With `only: []` there are no faults, and just the order of the server's tasks changes.
+test "when three people upload at once, a sheet that they share is saved once" {
+  with_quiz((ann, course, quiz) => {
+    clients = [ann, new_assistant(ann, course, "tom").0, new_scanner(ann, course).0]
+    replies = simulate(only: [], () => tasks.map_index(3, i => {
+      upload(clients[i], course, [sheet("shared", perfect), sheet("s{i}", tied)])
+    }))
+
+    expect replies.count(reply => reply.json_at("sheets.0.is_repeat") == "false") == 1
+    expect ann.get("{quiz}/sheets").int_at("sheets.size") == 4
+    expect ann.get("{quiz}/sheets/{replies[0].text_at("sheets.0.id")}/file").status() == 200
+  })
+}
+
+test "a batch that races its exam's replacement is saved in the exam that graded it, or refused" {
+  with_quiz((ann, course, quiz) => {
+    replies = simulate(only: [], () => tasks.map_index(2, i => {
+      if i == 0 { return upload(ann, course, [sheet("s1", perfect)]) }
+      expect ann.delete(quiz).status() == 204
+      ann.post("{course}/exams", quiz_json("Quiz").replace("red", "pink"))
+    }))
+
+    (batch, new_id) = (replies[0], replies[1].text_at("id"))
+    if batch.status() != 200 { expect batch.text_at("error") == "no_such_exam" }
+    is_in_new = batch.status() == 200 and batch.text_at("exam_id") == new_id
+    expect ann.get("{course}/exams/{new_id}/sheets").int_at("sheets.size") == Int(is_in_new)
   })
 }

@@ -1,7 +1,8 @@
 // These tests try every route of the real server, on a simulated network, disk and clock.
 import server/access_test { Customer }
 import server/request_search
-import server/scenarios
+import server/scenarios { anonymous }
+import server/two_worlds
 import ./helpers {
   new_assistant, new_scanner, add_course, add_quiz, log_in, perfect, sheet, sign_up, tied, upload,
   with_server,
@@ -54,4 +55,19 @@ test "each route keeps teachers apart" {
 // a panic or gets a 500.
 test "no sequence of requests breaks a rule" (seed: request_search.Seed) {
   request_search.run(with_server, seed, set_up_customer)
+}
+
+// This runs in two worlds, and Ann creates her course in only one. Then Bo and a guest try every
+// route, and the test fails if they're sent anything different. It tries each id and word of the
+// scene in each input, so a scene with an exam in it is too large to finish.
+test "no outsider can tell that a course exists" {
+  set_time_limit(5m)
+  two_worlds.run(with_server, worlds => {
+    (ann, bo) = (sign_up("ann"), sign_up("bo"))
+    _ = worlds.secretly(
+      owner: ann,
+      outsiders: [bo, anonymous()],
+      () => ann.post("/courses", `{"name":"Biology"}`),
+    )
+  })
 }
