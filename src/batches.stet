@@ -29,12 +29,10 @@ data Upload { id: Text, file_name: Text, outcome: Outcome }
 data Receipt is Json { id: Text, file_name: Text, status: Status?, problem: Text?, is_repeat: Bool }
 data BatchReceipt is Json { exam_id: Text, sheets: List<Receipt> }
 
-fn submit(
-  caller: SignedIn<Text>,
-  request: Request,
-  course: Str,
-  form: multipart.Form,
-) -> BatchReceipt {
+fn submit(caller: SignedIn<Text>, request: Request, course: Str, body: http.Body) -> BatchReceipt {
+  // A large batch takes long enough to parse that it would hold up other requests.
+  content_type = request.header("content-type")
+  form = request.compute(() => multipart.read_with_files(content_type, body.bytes))
   exam_name = check_form(form)
   everyone = database.members()
   (teacher, exam_id, exam) = database.read(request, state => {

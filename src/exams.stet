@@ -16,7 +16,11 @@ pub fn add_routes(edit router: http.Router<Text>) {
 
   router.read("GET /courses/:course/exams", list)
   router.read("GET /courses/:course/exams/:exam_id", show)
-  router.write("DELETE /courses/:course/exams/:exam_id", delete)
+
+  // Deleting an exam's 10,000 sheets can take longer than an ordinary change is allowed.
+  router.with(http.Options { time_limit: 120s }, group => {
+    group.write("DELETE /courses/:course/exams/:exam_id", delete)
+  })
 }
 
 fn create(caller: SignedIn<Text>, request: Request, course: Str, form: ExamForm) -> Response {

@@ -1,0 +1,115 @@
+// Runs the largest exam, the largest batches and the most sheets through the built server, and
+// checks that they outlast a kill.
+//
+// It starts in an empty folder, with the program's path in PROGRAM and its address in URL.
+import csv
+import exec
+import json { Json }
+import multipart
+import settings
+import unix
+import web
+
+const options = 26
+const version_count = 26
+const question_count = 500
+const batch_size = 999
+const sheet_count = 10_000
+
+data Joined is Json { token: Text }
+data Created is Json { id: Text }
+data Row is csv.Csv { student: Text, version: Text, total: Text }
+
+// No two versions have the same answer to a question.
+fn answer(version: Int, question: Int) -> Int { (version + question) % options }
+
+fn exam_json() -> Text {
+  versions = List.filled_by(version_count, version => {
+    questions = List.filled_by(question_count, question => {
+      json.object()
+        .put("correct", "{Char(u8(65 + answer(version, question)))}")
+        .put("points", 1_000)
+        .finish()
+    })
+
+    "\{\"name\":\"v{version}\",\"questions\":[{questions.join(",")}]}"
+  })
+
+  "\{\"name\":\"Final\",\"options\":{options},\"versions\":[{versions.join(",")}]}"
+}
+
+fn perfect_rows(version: Int) -> Text {
+  List
+    .filled_by(question_count, question => {
+      at = answer(version, question)
+      "{"0".repeat(at)}1{"0".repeat(options - 1 - at)}\n"
+    })
+    .join("")
+}
+
+// Uploads a perfect sheet for each student from `first` up to `end`, and returns the status.
+fn upload(api: web.Client, course: Str, first: Int, end: Int) -> Int {
+  rows = List.filled_by(version_count, version => perfect_rows(version))
+  files =
+    List.filled_by(end - first, i => "student: {first + i}\n{rows[(first + i) % version_count]}")
+  var parts: List<multipart.Part> = [:field("exam", "Final")]
+  for file in files { parts.push(:file("sheet", "scan.txt", "text/plain", file)) }
+
+  form = multipart.encode(parts)
+  call = web.Request { method: "POST", body: :bytes(form.content_type, form.body), timeout: 120s }
+  :response(reply) = api.send("/courses/{course}/batches", call) else panic("there was no reply")
+  reply.status
+}
+
+// Starts the server, and waits until it says that it's ready.
+fn start() -> exec.Child {
+  program = settings.program("PROGRAM") else panic("PROGRAM isn't set")
+  how = exec.Start { output: :pipe, error: :inherit, overrides: exec.any_environment() }
+  :started(server) = exec.start(program, how) else panic("the server didn't start")
+  if Exec.stream(server, :output)?.next() is none { panic("the server didn't start") }
+  server
+}
+
+fn main() {
+  url = settings.url("URL") else panic("URL isn't set")
+  var api = web.Client { site: web.site(url), timeout: 120s }, server = start()
+  token = api.post_json<Joined>("/join", `{"name":"ann","password":"a long password"}`).token
+  api.auth = web.bearer_from_secret(copy token, url)
+  course = api.post_json<Created>("/courses", `{"name":"Biology"}`).id
+  exam = api.post_json<Created>("/courses/{course}/exams", exam_json()).id
+
+  for first in 0..sheet_count by batch_size {
+    status = upload(api, course, first, min(first + batch_size, sheet_count))
+    if status != 200 { panic("a batch got {status}") }
+  }
+
+  if upload(api, course, sheet_count, sheet_count + 1) != 409 {
+    panic("a sheet too many wasn't refused")
+  }
+
+  if upload(api, course, 0, batch_size) != 200 { panic("a full exam refused a repeat") }
+
+  _ = exec.stop(server, :kill, 0s)
+  server = start()
+  grades =
+    api.get("/courses/{course}/exams/{exam}/grades.csv").body.utf8() else panic("it isn't text")
+  rows = csv.decode<Row>(grades, ',')
+  if Set.of(rows.map(row => row.student)).size != sheet_count or rows.size != sheet_count {
+    panic("sheets are lost or repeated")
+  }
+
+  for row in rows {
+    student = row.student.to_int() else panic("a student's id has changed")
+    if row.version != "v{student % version_count}" or row.total != "500000.00" {
+      panic("student {student} has the wrong grade")
+    }
+  }
+
+  _ = api.request("/courses/{course}/exams/{exam}", web.Request { method: "DELETE" })
+
+  // On Windows, :term is a kill.
+  stopped = exec.stop(server, :term, 30s)
+  if stopped is not :exited(0) and Process.system() is not :windows {
+    panic("the server didn't stop cleanly")
+  }
+}
