@@ -25,3 +25,27 @@
 5. Sending a batch again doesn't record its sheets twice.
 6. Only a course's teacher sees its answer keys and grades, and only the teacher, their assistants
    and their scanner can add sheets.
+
+## Other rules
+
+- An exam has 2 to 26 versions, 2 to 26 options and 1 to 500 questions, each worth 0.01 to 1,000
+  points. Every question has the exam's number of options, and at least one that's correct.
+- Versions must have the same number of questions and the same maximum, and different names and
+  answers.
+- An exam can't be edited. To correct a key, delete the exam, save it again and upload its sheets.
+- An exam's name is unique in its course, and a batch has to spell it exactly. Names and students'
+  ids have at most 200 bytes.
+- A batch is saved whole or not at all. It's refused if it has no files, over 999 files or 16 MiB, a
+  file name over 255 bytes, or any text field but `exam`, since that may be a sheet without a name.
+- A file with the same name and contents as one that the exam has is the same sheet. Its receipt
+  says `is_repeat`, and nothing changes.
+- Two different files for one student are both kept and assessed, and the spreadsheet notes that.
+- A teacher can settle a tied sheet as any version, and change that later. An unreadable sheet
+  stays in the review list until they delete it.
+- A receipt never has a version or a score. A scanner's has no status either, since which sheets tie
+  says something about the keys. Assistants are trusted with the status.
+- In the spreadsheet, a cell that would be run as a formula or lose its zeros has a `'` before it.
+- Someone outside a course gets 404 from its routes, and an assistant gets 403 from the teacher's.
+- A teacher can have 200 courses, and 100,000 files or 1 GiB of them. A course can have 200 exams,
+  100 assistants and 100 scanner keys, and an exam can have 10,000 sheets.
+- Courses and accounts can't be deleted.

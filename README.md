@@ -1,3 +1,110 @@
 # Bubble Sheet Grader
 
-An HTTP service that grades scanned answer sheets against several versions of an exam's key.
+An HTTP service that grades scanned answer sheets. A teacher saves an exam's shuffled key versions,
+and an assistant or the scanner station uploads batches of sheets. The service works out each
+sheet's version from its marks, and grades it, with partial credit on multi-select questions. A
+sheet on which versions tie, or that can't be read, is held for review.
+
+## Running it
+
+    stet build && tmp/main
+
+It listens on 127.0.0.1:8080 and keeps its data in data/. Set `HOST`, `PORT` or `DATA` to change
+those, and `HOSTS` to the names that it's reached by. Anyone who can reach it can sign up and start
+a course of their own.
+
+In another shell, this grades two sheets:
+
+```sh
+url=http://127.0.0.1:8080
+field() { sed -E "s/.*\"$1\":\"([^\"]*)\".*/\1/"; }
+
+token=$(curl -s $url/join --json '{"name":"ann","password":"a long password"}' | field token)
+teacher="Authorization: Bearer $token"
+course=$url/courses/$(curl -s $url/courses -H "$teacher" --json '{"name":"Biology"}' | field id)
+
+exam=$course/exams/$(curl -s $course/exams -H "$teacher" --json '{
+  "name": "Midterm", "options": 4, "versions": [
+    {"name": "red",   "questions": [{"correct": "A"}, {"correct": "CD", "points": 2}]},
+    {"name": "green", "questions": [{"correct": "B"}, {"correct": "AD", "points": 2}]},
+    {"name": "blue",  "questions": [{"correct": "AB", "points": 2}, {"correct": "C"}]},
+    {"name": "gold",  "questions": [{"correct": "CD", "points": 2}, {"correct": "B"}]}]}' | field id)
+
+key=$(curl -s $course/scanner-keys -H "$teacher" \
+  --json '{"label":"Room 12","password":"a long password"}' | field key)
+
+printf 'student: al\n0100\n1000\n' > al.txt
+printf 'student: bo\n1000\n0010\n' > bo.txt
+curl -s $course/batches -H "Authorization: Bearer $key" -F exam=Midterm -F sheet=@al.txt -F sheet=@bo.txt
+
+curl -s $exam/grades.csv -H "$teacher"
+```
+
+The spreadsheet is:
+
+    student,status,version,total,maximum,file,note
+    al,graded,green,2.00,3.00,al.txt,
+    bo,ambiguous,,,3.00,bo.txt,tie between red and blue
+
+## Sheets and grades
+
+A sheet file's first line is `student:` and an id. Then it has a row for each question, with a `1`
+for each filled bubble and a `0` for each empty one, from option A on. Blank lines, and spaces or
+commas between cells, are ignored.
+
+A sheet's version is the key that has the most of its filled bubbles as correct. On each question, a
+wrong mark cancels a right one, and each right mark that's left earns an equal share of the points,
+rounded down to a hundredth. A sheet's `status` is one of:
+
+| Status | Meaning |
+|-|-|
+| `graded` | One key agreed most, and the sheet was graded against it |
+| `ambiguous` | Held for review, with the versions that are `tied` |
+| `unreadable` | Held for review, with the file's `problem` |
+| `settled` | It was ambiguous, and the teacher has named its version |
+
+## Routes
+
+Send the token from `POST /join` or `POST /login` as a bearer token, until `POST /logout`. Both also
+return the member's `id`, which an assistant gives to their teacher. `POST /courses` makes the
+caller the teacher of a new course, and `GET /courses` lists those that they teach or assist.
+
+These are under `/courses/:course`, and are for its teacher unless they say otherwise.
+
+| Route | What it does |
+|-|-|
+| `POST /exams` | Saves an exam, as above. `points` is 1 if it's left out |
+| `GET /exams` | Lists the exams, without their keys. Assistants may too |
+| `GET`, `DELETE /exams/:exam` | Shows an exam's keys, or deletes it with its sheets |
+| `POST /batches` | Takes a multipart form, with the exam's name in `exam` and a file for each sheet. Assistants and scanners may too |
+| `GET /exams/:exam/sheets` | Lists the sheets, `limit` at a time. If the reply has a `next`, pass it as `from` |
+| `GET /exams/:exam/review` | The same, for those that are held |
+| `GET`, `DELETE /exams/:exam/sheets/:id` | Shows a sheet's marks and credits, or deletes it |
+| `GET /exams/:exam/sheets/:id/file` | Downloads the file as it was uploaded |
+| `PUT /exams/:exam/sheets/:id/version` | Settles a tied sheet, given `{"version":"red"}` |
+| `GET /exams/:exam/grades.csv` | Downloads the grades |
+| `GET /assistants`; `PUT`, `DELETE /assistants/:member` | Lists, adds or removes assistants, by id |
+| `GET`, `POST /scanner-keys`; `DELETE /scanner-keys/:id` | Lists, makes or revokes keys. A key is shown only once |
+
+## What's proved, and what isn't
+
+Proved for every exam and every set of marks:
+
+- A detected version agrees with the marks more than every other does. A tie is reported only if
+  two or more agree most, and the service doesn't grade that sheet.
+- A blank sheet always ties, and a perfect one is never detected as another version.
+- A question's credit is between zero and its points, and is full only if exactly the correct
+  options are marked. So marking everything earns full credit only if everything is correct.
+- A total is the sum of the questions' credits, and is never above the exam's maximum.
+- Assessing a file never refuses it, and recording a batch leaves a row for each assessed file and
+  changes no earlier sheet.
+- The check for a teacher passes just the course's teacher, and the check for an uploader passes just
+  them, their assistants and the course's scanner keys. Sign-in and the store are trusted.
+
+Checked at run time, on every change: a saved grade follows from the sheet's marks and its exam's
+keys, only a course's uploaders add sheets, and only its teacher changes anything else in its
+exams, sheets or assistants.
+
+Only tested: reading sheet files and exams, the exact amount of partial credit, passing each file
+from the request to the store, the replies and the spreadsheet, that each route makes the right
+check of its caller, and that batches survive crashes, races and retries.
