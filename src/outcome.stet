@@ -16,6 +16,7 @@ pub type Outcome =
 
 pub fn assess(exam: Exam, file: [u8]) -> Outcome {
   claim succeeds and result.is_right_for(exam) and result is not :settled(_, _)
+  claim (result is :unreadable(_)) == (scan.parse never returned _)
 
   sheet = scan.parse(file, exam.options, exam.question_count) catch why { return :unreadable(why) }
   match exam.detect(sheet.marks) {
