@@ -61,3 +61,17 @@ test "only another member can be an assistant" {
     expect ann.put("{course}/assistants/nobody", "").status() == 404
   })
 }
+
+// The test of two worlds in main.tests can't make up these two requests.
+test "an outsider's exam or batch is refused as if the course didn't exist" {
+  with_quiz((_, course, _) => {
+    bo = sign_up("bo")
+    path = each(course, "/courses/unknown")
+    for reply in [
+      bo.post("{path}/exams", quiz_json("Quiz")),
+      upload(bo, path, [sheet("s1", perfect)]),
+    ] {
+      expect reply.status() == 404 and reply.body == bo.get("/courses/unknown/exams").body
+    }
+  })
+}
