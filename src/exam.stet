@@ -63,10 +63,19 @@ pub fn Exam.detect(self, marks: [Bubbles]) -> Detection {
   }
 
   claim if result is :tie(tied) {
-    tied.size >= 2 and tied[0] != tied[1] and every at in tied {
-      at < @versions.size
-        and every other in @versions { other.agreement(marks) <= @versions[at].agreement(marks) }
+    tied.size >= 2 and every at in tied { at < @versions.size }
+  }
+
+  // A tie lists just the versions that agree most, each once and in the exam's order.
+  claim if result is :tie(tied) {
+    every at, version in @versions {
+      tied.has(at)
+        == every other in @versions { other.agreement(marks) <= version.agreement(marks) }
     }
+  }
+
+  claim if result is :tie(tied) {
+    every i in 1..tied.size { tied[i - 1] < tied[i] }
   }
 
   agreements = @versions.map(version => version.agreement(marks))
@@ -78,7 +87,7 @@ pub fn Exam.detect(self, marks: [Bubbles]) -> Detection {
       if agreements[i] == best { leaders.has(i) }
     }
 
-    invariant if leaders.size >= 2 { leaders[0] < leaders[1] }
+    invariant every i in 1..leaders.size { leaders[i - 1] < leaders[i] }
 
     if agreement == best { leaders.push(at) }
   }
@@ -88,7 +97,8 @@ pub fn Exam.detect(self, marks: [Bubbles]) -> Detection {
 
 pub fn Exam.total(self, version: Size, marks: [Bubbles]) -> Points {
   require version < @versions.size, marks.size == @question_count
-  claim result == @versions[version].credits(marks).sum()
+  claim result
+    == range_list(0, marks.size).sum(i => @versions[version].questions[i].credit(marks[i]))
   claim 0 <= result <= @maximum
 
   @versions[version].credits(marks).sum()
@@ -105,4 +115,11 @@ pub proof fn a_perfect_sheet_gets_no_other_key(exam: Exam, own: Size, marks: [Bu
   require own < exam.versions.size, marks.size == exam.question_count
   require every i, row in marks { row == exam.versions[own].questions[i].correct }
   claim if exam.detect(marks) is :version(found) { found == own }
+}
+
+// Only a student who got everything right earns the maximum, and they always do.
+pub proof fn just_a_perfect_sheet_earns_the_maximum(exam: Exam, own: Size, marks: [Bubbles]) {
+  require own < exam.versions.size, marks.size == exam.question_count
+  claim (exam.total(own, marks) == exam.maximum)
+    == every i, row in marks { row == exam.versions[own].questions[i].correct }
 }
