@@ -17,6 +17,7 @@ pub type Outcome =
 pub fn assess(exam: Exam, file: [u8]) -> Outcome {
   claim succeeds and result.is_right_for(exam) and result is not :settled(_, _)
   claim (result is :unreadable(_)) == (scan.parse never returned _)
+  claim result.is_read_from(file, exam)
 
   sheet = scan.parse(file, exam.options, exam.question_count) catch why { return :unreadable(why) }
   match exam.detect(sheet.marks) {
@@ -25,12 +26,25 @@ pub fn assess(exam: Exam, file: [u8]) -> Outcome {
   }
 }
 
+// Whether this has the student and the marks that are in the file, or else the file's own problem.
+pub spec fn Outcome.is_read_from(self, file: [u8], exam: Exam) -> Bool {
+  match self {
+    :graded(sheet, _) | :ambiguous(sheet, _) | :settled(sheet, _) =>
+      scan.parse(file, exam.options, exam.question_count) returns read and read == sheet
+    :unreadable(why) =>
+      scan.parse(file, exam.options, exam.question_count) fails problem and problem == why
+  }
+}
+
 // Grades a tied sheet against the version that its teacher names. That needn't be one of those that
 // tie, and they can name another later. Returns none for any other sheet.
 pub fn Outcome.settled_as(take self, exam: Exam, version: Size) -> Outcome? {
   require version < exam.versions.size, @is_right_for(exam)
-  claim if result is some(settled) {
-    settled.is_right_for(exam) and settled.grade()?.version == version
+  claim if result is some(settled) { settled.is_right_for(exam) }
+  claim match self {
+    :ambiguous(sheet, _) | :settled(sheet, _) =>
+      result is some(:settled(kept, grade)) and kept == sheet and grade.version == version
+    :graded(_, _) | :unreadable(_) => result is none
   }
 
   match take self {
@@ -43,6 +57,19 @@ pub fn Outcome.settled_as(take self, exam: Exam, version: Size) -> Outcome? {
 // Whether this follows from the sheet's marks and the exam's keys. The store saves no other.
 pub fn Outcome.is_right_for(self, exam: Exam) -> Bool {
   claim if result and @grade() is some(grade) { 0 <= grade.total <= exam.maximum }
+
+  // Nobody is graded by the service against a key that another equals or beats.
+  claim if result and self is :graded(sheet, grade) {
+    every at, other in exam.versions {
+      at == grade.version
+        or other.agreement(sheet.marks) < exam.versions[grade.version].agreement(sheet.marks)
+    }
+  }
+
+  // A sheet that has one best key is never held, or given another by its teacher.
+  claim if result and self is :ambiguous(sheet, _) | :settled(sheet, _) {
+    exam.detect(sheet.marks) is :tie(_)
+  }
 
   match self {
     :graded(sheet, grade) => sheet.marks.size == exam.question_count
@@ -60,6 +87,8 @@ pub fn Outcome.is_right_for(self, exam: Exam) -> Bool {
 
 // Returns none if the sheet is held for review.
 pub fn Outcome.grade(self) -> Grade? {
+  claim (result is none) == (self is :ambiguous(_, _) | :unreadable(_))
+
   match self {
     :graded(_, grade) | :settled(_, grade) => grade
     :ambiguous(_, _) | :unreadable(_) => none
