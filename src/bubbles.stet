@@ -7,6 +7,11 @@ pub type OptionCount = Int where 2 <= it <= 26, "must be 2 to 26"
 // Bit 0 is set if option A is filled, bit 1 if B is, and so on.
 pub type Bubbles = u32
 
+// Whether an option's bubble is filled, for claims.
+pub spec fn has(row: Bubbles, option: Int) -> Bool {
+  0 <= option < 32 and ((row >> option) & 1) == 1
+}
+
 // The row in which every option is filled.
 pub fn all_filled(options: OptionCount) -> Bubbles { (u32(1) << options) - 1 }
 

@@ -1,5 +1,5 @@
 // What one question is worth, and the credit that a student's marks earn on it.
-import ./bubbles { Bubbles, OptionCount }
+import ./bubbles { Bubbles, OptionCount, has }
 
 pub type Points = Decimal(2)
 pub type QuestionPoints = Points where 0 < it <= 1_000, "must be 0.01 to 1000"
@@ -27,8 +27,6 @@ fn Question.correct_options(self) -> Int {
 
 // The claims count one bubble at a time, so that they can't share a slip in a mask with the code.
 spec fn options_where(test: fn(Int) -> Bool) -> Int { range_list(0, 32).count(test) }
-
-spec fn has(row: Bubbles, option: Int) -> Bool { 0 <= option < 32 and ((row >> option) & 1) == 1 }
 
 // Each wrong mark cancels a right one, and each right mark that's left earns an equal share of the
 // points. So a question with one correct option is all or nothing.

@@ -29,12 +29,36 @@ pub fn Unreadable.description(self) -> Text {
 pub fn parse(file: [u8], options: OptionCount, question_count: Size) -> Scan {
   claim if succeeds { result.marks.size == question_count }
 
+  // A file is read just if it names a student and has a good row for each question. The marks are
+  // then those of its rows, in order.
+  claim if file.utf8() is some(whole) {
+    spec (first, rest) = whole.trim_prefix("\u{feff}").cut('\n')
+    spec (named, matrix) = (parse_student(first), rows_in((rest else "").split('\n').remaining()))
+    spec fits = matrix.size == question_count and matrix.all(cells => is_good_row(cells, options))
+    if named is not none and fits {
+      succeeds
+        and result.student == named
+        and every i, cells in matrix { is_row_of(result.marks[i], cells) }
+    } else {
+      fails
+    }
+  } else {
+    fails
+  }
+
   text = file.utf8() else fail Unreadable { problem: :not_text }
   (heading, rows) = text.trim_prefix("\u{feff}").cut('\n')
   student = parse_student(heading) else fail Unreadable { problem: :no_student }
 
   var marks = List<Bubbles>(), line = 1
+  spec all_rows = rows_in((rows else "").split('\n').remaining())
   for row in (rows else "").split('\n') {
+    invariant marks.size <= question_count and marks.size <= all_rows.size
+    invariant all_rows[marks.size..] == rows_in(_rest.remaining())
+    invariant every i, done in marks {
+      is_good_row(all_rows[i], options) and is_row_of(done, all_rows[i])
+    }
+
     line += 1
     if row.is_blank() { continue }
     if marks.size == question_count { fail Unreadable { problem: :too_many_rows, student, line } }
@@ -51,8 +75,18 @@ fn parse_student(heading: Str) -> Student? {
 
 // Spaces and commas between the cells are ignored.
 fn parse_row(line: Str, options: OptionCount) -> Bubbles? {
+  spec cells = cells_in(line.bytes)
+  claim (result is not none) == is_good_row(cells, options)
+  claim if result is some(found) { is_row_of(found, cells) }
+
   var row: Bubbles = 0, option = 0
-  for cell in line.bytes {
+  for at, cell in line.bytes {
+    spec done = cells_in(line.bytes[..at])
+
+    invariant option == done.size and option <= options
+    invariant every seen in done { seen is '0' | '1' }
+    invariant is_row_of(row, done)
+
     if cell.is_space() or cell == ',' { continue }
     if option == options or cell is not '0' | '1' { return none }
     if cell == '1' { row |= u32(1) << option }
@@ -60,4 +94,24 @@ fn parse_row(line: Str, options: OptionCount) -> Bubbles? {
   }
 
   if option == options { row } else { none }
+}
+
+// The cells of each line that isn't blank.
+spec fn rows_in(lines: [List<u8>]) -> [List<u8>] {
+  line = lines.first() else return []
+  if every char in utf8_chars(line) { is_blank_char(char) } { return rows_in(lines[1..]) }
+  [cells_in(line)] + rows_in(lines[1..])
+}
+
+spec fn is_good_row(cells: [u8], options: Int) -> Bool {
+  cells.size == options and every cell in cells { cell is '0' | '1' }
+}
+
+spec fn cells_in(line: [u8]) -> [u8] { line.filter(byte => not byte.is_space() and byte != ',') }
+
+// Whether just those options are filled whose cells are 1.
+spec fn is_row_of(row: Bubbles, cells: [u8]) -> Bool {
+  every option in 0..32 {
+    bubbles.has(row, option) == (option < cells.size and cells[option] == '1')
+  }
 }

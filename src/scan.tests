@@ -11,6 +11,11 @@ test "separators, blank lines and the marks that Windows adds make no difference
   expect read_sheet(file) == read_sheet("student: s1\n1000\n0101")
 }
 
+test "a student's id is kept as it's written" {
+  id = each("S1", "007", "O'Neil, Zoë", "student: a  b", "a".repeat(200))
+  expect read_sheet("student: {id}\n1000\n0101").student == id
+}
+
 test "a file needs to be text that begins with a student" {
   expect read_sheet([0xff, 0xfe]) fails Unreadable { problem: :not_text, .. }
 
