@@ -32,6 +32,15 @@ pub ExamIndexes is store.Indexes<(Text, Text), Private<Exam>> {
 // An uploaded file, and what became of it. The file is kept for as long as this row is.
 pub data Sheet { file_name: Text, file: attachments.File, uploaded_at: Moment, outcome: Outcome }
 
+// Whether nothing that came from the upload differs. Only the teacher's choice of version may.
+fn Sheet.is_same_upload(self, other: Sheet) -> Bool {
+  @file_name == other.file_name
+    and @file == other.file
+    and @uploaded_at == other.uploaded_at
+    and (@outcome == other.outcome
+      or (@outcome.scan() is not none and @outcome.scan() == other.outcome.scan()))
+}
+
 // A `Private` row is owned by its course, and can only be read through access.stet.
 pub type State {
   pub courses: store.Table<Text, Course, store.InMemory, CourseIndexes> = store.Table(),
@@ -104,6 +113,25 @@ pub State is saved_state.Stored {
     })
 
     tx.guard_rule("a sheet's outcome follows from its marks and its exam's keys", rightly_graded)
+
+    uploads_are_fixed = sheets.all_changes(before.sheets, ((course, _, _), was, new) => {
+      (some(earlier), some(later)) = (was, new) else return true
+      reader = private_rows.read_as(course)
+      earlier.read(reader) is some(sheet)
+        and later.read(reader) is some(changed)
+        and sheet.is_same_upload(changed)
+    })
+
+    tx.guard_rule("a saved sheet's file, student and marks never change", uploads_are_fixed)
+
+    // Only its teacher can change a saved sheet, so nobody else can settle one.
+    added_unsettled = sheets.all_changes(before.sheets, ((course, _, _), was, new) => {
+      (none, some(added)) = (was, new) else return true
+      added.read(private_rows.read_as(course)) is some(sheet)
+        and sheet.outcome is not :settled(_, _)
+    })
+
+    tx.guard_rule("a sheet isn't settled when it's added", added_unsettled)
 
     no_strays = exams.all_changes(
       before.exams,

@@ -4,7 +4,7 @@
 import ./exam { Version }
 import ./outcome { Grade }
 import ./question { Points, Question }
-import ./scan { Scan }
+import ./scan { Scan, Student, Unreadable }
 
 fn course_of(teacher: Str) -> Course { Course { name: "Biology", teacher } }
 
@@ -18,18 +18,28 @@ fn exam_in(course: Str, name: Name) -> Private<Exam> {
   Private(course, Exam { name, options: 2, question_count: 1, maximum: 1, versions })
 }
 
+fn sheet_of(take outcome: Outcome) -> Sheet {
+  Sheet { file_name: "a.txt", file: attachments.fake_file(), uploaded_at: Moment.epoch(), outcome }
+}
+
 fn sheet_in(course: Str, take outcome: Outcome) -> Private<Sheet> {
-  Private(course, Sheet {
-    file_name: "a.txt",
-    file: attachments.fake_file(),
-    uploaded_at: Moment.epoch(),
-    outcome,
-  })
+  Private(course, sheet_of(outcome))
 }
 
 // The outcome of marking A, which is right if `total` is 1.
 fn graded(total: Points) -> Outcome {
   :graded(Scan { student: "s1", marks: [1] }, Grade { version: 0, total })
+}
+
+// The outcomes of marking nothing, before and after the teacher names a version.
+fn tied() -> Outcome { :ambiguous(Scan { student: "s1", marks: [0] }, [0, 1]) }
+
+fn settled(version: Size) -> Outcome {
+  :settled(Scan { student: "s1", marks: [0] }, Grade { version, total: 0 })
+}
+
+fn unreadable(student: Student) -> Outcome {
+  :unreadable(Unreadable { problem: :too_few_rows, student })
 }
 
 // Ann teaches the course "bio", and Tom assists. It has the exams "quiz" and "final", and the final
@@ -45,7 +55,21 @@ fn sample_state() -> State {
 
 // Returns whether the rules let `user_id` make this edit to the sample state.
 fn is_allowed(user_id: Str, make_edit: fn(edit State)) -> Bool {
-  before = sample_state()
+  is_allowed_from(sample_state(), user_id, make_edit)
+}
+
+// The same, for replacing one saved sheet with another.
+fn may_replace(user_id: Str, was: Sheet, new: Sheet) -> Bool {
+  var before = sample_state()
+  before.sheets.insert(("bio", "quiz", "s2"), Private("bio", was))
+  is_allowed_from(
+    before,
+    user_id,
+    state => state.sheets.put(("bio", "quiz", "s2"), Private("bio", new)),
+  )
+}
+
+fn is_allowed_from(before: State, user_id: Str, make_edit: fn(edit State)) -> Bool {
   var after = copy before, tx = saved_state.fake_tx(user_id, Moment.epoch())
   make_edit(edit after)
   saved_state.run_rules(before, after, edit tx)
@@ -106,6 +130,43 @@ test "a sheet's outcome follows from its marks and its exam's keys" {
     "ann",
     state => state.sheets.insert(("bio", exam_id, "s2"), sheet_in(owner, graded(total))),
   )
+}
+
+test "a saved sheet's file never changes" {
+  was = sheet_of(tied())
+  new = each(
+    Sheet { ..was, file_name: "b.txt" },
+    Sheet { ..was, file: attachments.fake_file("other") },
+    Sheet { ..was, uploaded_at: Moment.epoch() + 1s },
+  )
+
+  expect not may_replace("ann", was, new)
+}
+
+// Each new outcome follows from its own marks, so no other rule refuses it.
+test "a saved sheet's student and marks never change" {
+  (was, new): (Outcome, Outcome) = each(
+    (graded(1), :graded(Scan { student: "s2", marks: [1] }, Grade { version: 0, total: 1 })),
+    (graded(1), :graded(Scan { student: "s1", marks: [2] }, Grade { version: 1, total: 1 })),
+    (graded(1), unreadable("s1")),
+    (tied(), graded(1)),
+    (tied(), :settled(Scan { student: "s2", marks: [0] }, Grade { version: 0, total: 0 })),
+    (tied(), :settled(Scan { student: "s1", marks: [3] }, Grade { version: 0, total: 0 })),
+    (unreadable("s1"), graded(1)),
+    (unreadable("s1"), unreadable("s2")),
+  )
+
+  saved = sheet_of(was)
+  expect not may_replace("ann", saved, Sheet { ..saved, outcome: new })
+}
+
+test "only the teacher can settle a sheet, and only once it's saved" {
+  user = each("ann", "tom", "bo")
+  was = sheet_of(each(tied(), settled(1)))
+  expect may_replace(user, was, Sheet { ..was, outcome: settled(0) }) == (user == "ann")
+
+  added = sheet_in("bio", settled(0))
+  expect not is_allowed(user, state => state.sheets.insert(("bio", "quiz", "s2"), added))
 }
 
 test "an exam's sheets are deleted with it" {
