@@ -85,6 +85,31 @@ fn record(
     }
   }
 
+  // An upload is a repeat just if its id was saved before, or came earlier in this batch.
+  claim result.size == uploads.size and every i, upload in uploads {
+    result[i]
+      == ((old state).sheets.row((course, exam_id, upload.id)) is not none
+        or any j in 0..i { uploads[j].id == upload.id })
+  }
+
+  // Any other has a row with its own name, file and outcome.
+  claim every i, upload in uploads {
+    result[i]
+      or state.sheets.row((course, exam_id, upload.id)) == Private(course, Sheet {
+        file_name: upload.file_name,
+        file: files[i],
+        uploaded_at: now,
+        outcome: upload.outcome,
+      })
+  }
+
+  // No other row is added.
+  claim every key: (Text, Text, Text) {
+    if (old state).sheets.row(key) is none and state.sheets.row(key) is not none {
+      key.0 == course and key.1 == exam_id and any upload in uploads { upload.id == key.2 }
+    }
+  }
+
   var repeats = List<Bool>()
   for i, upload in uploads {
     is_repeat = state.sheets.has((course, exam_id, upload.id))
@@ -116,6 +141,10 @@ fn check_form(form: multipart.Form) -> Text {
 }
 
 fn assess(exam_id: Str, exam: Exam, file: multipart.UploadedFile) -> Upload {
+  claim result.file_name == file.header.client_file_name
+  claim result.id == sheet_id(exam_id, file.header.client_file_name, file.content)
+  claim result.outcome.is_read_from(file.content, exam) and result.outcome.is_right_for(exam)
+
   file_name = file.header.client_file_name
   Upload {
     id: sheet_id(exam_id, file_name, file.content),
