@@ -1,5 +1,4 @@
 // The route that takes a batch of sheet files. A batch is saved whole or not at all.
-import codec
 import error
 import json { Json }
 import multipart
@@ -12,7 +11,7 @@ import server/verbs { Verbs }
 import ./access
 import ./exam { Exam }
 import ./outcome { Outcome, Status }
-import ./state { Sheet, State, database }
+import ./state { Sheet, State, database, sheet_id }
 
 const max_file_name_bytes = 255
 
@@ -142,20 +141,13 @@ fn check_form(form: multipart.Form) -> Text {
 
 fn assess(exam_id: Str, exam: Exam, file: multipart.UploadedFile) -> Upload {
   claim result.file_name == file.header.client_file_name
-  claim result.id == sheet_id(exam_id, file.header.client_file_name, file.content)
+  claim result.id == sheet_id(exam_id, file.header.client_file_name, sha256.sha256(file.content))
   claim result.outcome.is_read_from(file.content, exam) and result.outcome.is_right_for(exam)
 
   file_name = file.header.client_file_name
   Upload {
-    id: sheet_id(exam_id, file_name, file.content),
+    id: sheet_id(exam_id, file_name, sha256.sha256(file.content)),
     file_name,
     outcome: outcome.assess(exam, file.content),
   }
-}
-
-// The same file always gets the same id, so a batch can safely be sent again. The name counts too,
-// since two students' damaged files may have the same contents.
-fn sheet_id(exam_id: Str, file_name: Str, content: [u8]) -> Text {
-  digest = sha256.sha256(concat([sha256.sha256(content)[..], "{exam_id}/{file_name}"]))
-  codec.hex(digest[..16])
 }

@@ -1,5 +1,7 @@
 // The stored data, and the rules that it follows. Rows are kept in memory, and each change is
 // synced to a log on disk before its response is sent.
+import codec
+import sha256
 import server/api_keys
 import server/attachments
 import server/members { Members }
@@ -31,6 +33,12 @@ pub ExamIndexes is store.Indexes<(Text, Text), Private<Exam>> {
 
 // An uploaded file, and what became of it. The file is kept for as long as this row is.
 pub data Sheet { file_name: Text, file: attachments.File, uploaded_at: Moment, outcome: Outcome }
+
+// The same file always gets the same id, so a batch can safely be sent again. The name counts too,
+// since two students' damaged files may have the same contents.
+pub fn sheet_id(exam_id: Str, file_name: Str, content_hash: [u8]) -> Text {
+  codec.hex(sha256.sha256(concat([content_hash, "{exam_id}/{file_name}"]))[..16])
+}
 
 // Whether nothing that came from the upload differs. Only the teacher's choice of version may.
 fn Sheet.is_same_upload(self, other: Sheet) -> Bool {
@@ -132,6 +140,16 @@ pub State is saved_state.Stored {
     })
 
     tx.guard_rule("a sheet isn't settled when it's added", added_unsettled)
+
+    // The store hashes each file itself, so this also catches a row that got another upload's file.
+    named_by_file = sheets.all_changes(before.sheets, ((course, exam_id, id), was, new) => {
+      (none, some(added)) = (was, new) else return true
+      added.read(private_rows.read_as(course)) is some(sheet)
+        and codec.from_hex(sheet.file.sha256) is some(hash)
+        and id == sheet_id(exam_id, sheet.file_name, hash)
+    })
+
+    tx.guard_rule("a sheet's id comes from its file, so no file is saved twice", named_by_file)
 
     no_strays = exams.all_changes(
       before.exams,

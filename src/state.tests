@@ -26,6 +26,11 @@ fn sheet_in(course: Str, take outcome: Outcome) -> Private<Sheet> {
   Private(course, sheet_of(outcome))
 }
 
+// The key under which `sheet_of`'s file, or one like it with another name, is added to an exam.
+fn key_in(exam_id: Str, file_name: Str = "a.txt") -> (Text, Text, Text) {
+  ("bio", exam_id, sheet_id(exam_id, file_name, sha256.sha256("")))
+}
+
 // The outcome of marking A, which is right if `total` is 1.
 fn graded(total: Points) -> Outcome {
   :graded(Scan { student: "s1", marks: [1] }, Grade { version: 0, total })
@@ -49,7 +54,7 @@ fn sample_state() -> State {
   state.courses.insert("bio", Course { ..course_of("ann"), assistants: ["tom"] })
   state.exams.insert(("bio", "quiz"), exam_in("bio", "Quiz"))
   state.exams.insert(("bio", "final"), exam_in("bio", "Final"))
-  state.sheets.insert(("bio", "final", "s1"), sheet_in("bio", graded(1)))
+  state.sheets.insert(key_in("final"), sheet_in("bio", graded(1)))
   state
 }
 
@@ -61,12 +66,8 @@ fn is_allowed(user_id: Str, make_edit: fn(edit State)) -> Bool {
 // The same, for replacing one saved sheet with another.
 fn may_replace(user_id: Str, was: Sheet, new: Sheet) -> Bool {
   var before = sample_state()
-  before.sheets.insert(("bio", "quiz", "s2"), Private("bio", was))
-  is_allowed_from(
-    before,
-    user_id,
-    state => state.sheets.put(("bio", "quiz", "s2"), Private("bio", new)),
-  )
+  before.sheets.insert(key_in("quiz"), Private("bio", was))
+  is_allowed_from(before, user_id, state => state.sheets.put(key_in("quiz"), Private("bio", new)))
 }
 
 fn is_allowed_from(before: State, user_id: Str, make_edit: fn(edit State)) -> Bool {
@@ -118,9 +119,9 @@ test "a course has at most 200 exams" {
 test "a course's uploaders can add sheets, and only its teacher can change one" {
   user = each("ann", "tom", "bo", "key:unknown")
   added = sheet_in("bio", graded(1))
-  expect is_allowed(user, state => state.sheets.insert(("bio", "quiz", "s2"), added))
+  expect is_allowed(user, state => state.sheets.insert(key_in("quiz"), added))
     == (user is "ann" | "tom")
-  expect is_allowed(user, state => state.sheets.remove(("bio", "final", "s1"))) == (user == "ann")
+  expect is_allowed(user, state => state.sheets.remove(key_in("final"))) == (user == "ann")
 }
 
 test "a sheet's outcome follows from its marks and its exam's keys" {
@@ -128,7 +129,7 @@ test "a sheet's outcome follows from its marks and its exam's keys" {
     each(("quiz", "bio", Points(2)), ("gone", "bio", Points(1)), ("quiz", "art", Points(1)))
   expect not is_allowed(
     "ann",
-    state => state.sheets.insert(("bio", exam_id, "s2"), sheet_in(owner, graded(total))),
+    state => state.sheets.insert(key_in(exam_id), sheet_in(owner, graded(total))),
   )
 }
 
@@ -166,8 +167,22 @@ test "only the teacher can settle a sheet, and only once it's saved" {
   expect may_replace(user, was, Sheet { ..was, outcome: settled(0) }) == (user == "ann")
 
   added = sheet_in("bio", settled(0))
-  expect not is_allowed(user, state => state.sheets.insert(("bio", "quiz", "s2"), added))
+  expect not is_allowed(user, state => state.sheets.insert(key_in("quiz"), added))
 }
+
+test "a sheet's id comes from its file" {
+  right = sheet_of(graded(1))
+  (key, sheet) = each(
+    (("bio", "final", "another id"), right),
+    (key_in("quiz"), Sheet { ..right, file_name: "b.txt" }),
+    (key_in("quiz"), Sheet { ..right, file: attachments.fake_file("other") }),
+  )
+
+  expect not is_allowed("ann", state => state.sheets.insert(key, Private("bio", sheet)))
+}
+
+// If ids changed, a batch that's sent again after an upgrade would be saved twice.
+expect sheet_id("quiz", "a.txt", sha256.sha256("abc")) == "d248099d188f01460601a4d9ae080582"
 
 test "an exam's sheets are deleted with it" {
   expect not is_allowed("ann", state => state.exams.remove(("bio", "final")))
@@ -177,7 +192,8 @@ test "an exam has at most 10,000 sheets" {
   added = each(10_000, 10_001)
   is_within = is_allowed("ann", state => {
     for i in 0..added {
-      state.sheets.insert(("bio", "quiz", "{i}"), sheet_in("bio", graded(1)))
+      sheet = Sheet { ..sheet_of(graded(1)), file_name: "{i}" }
+      state.sheets.insert(key_in("quiz", "{i}"), Private("bio", sheet))
     }
   })
 
