@@ -68,6 +68,8 @@ pub fn uploader(state: State, everyone: Members, caller: SignedIn<Text>, course:
   Uploader { reader: private_rows.read_as(course), is_scanner, teacher: found.teacher }
 }
 
+pub fn Uploader.course(self) -> Str { @reader.owner }
+
 pub fn Uploader.exam_summaries(self, state: State) -> List<Summary> {
   rows = state.exams.all().under(@reader.owner).to_list()
   rows.map((((_, id), stored)) => exam_form.summary(id, open(@reader, stored)))
@@ -78,6 +80,11 @@ pub fn Uploader.exam_named(self, state: State, name: Str) -> (Text, Exam) {
   ((_, id), stored) =
     state.exams.find(it => it.name, (@reader.owner, name)) else fail no_such_exam()
   (id, open(@reader, stored))
+}
+
+// Whether the course still has an exam that `exam_named` returned.
+pub fn Uploader.has_exam(self, state: State, id: Str, exam: Exam) -> Bool {
+  state.exams.get((@reader.owner, id)) is some(stored) and stored.read(@reader) == exam
 }
 
 // A scanner isn't told. Otherwise anyone who copied its key from the station could work out the

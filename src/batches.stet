@@ -8,7 +8,7 @@ import server/http { Request, SignedIn }
 import server/private_rows { Private }
 import server/rules
 import server/verbs { Verbs }
-import ./access
+import ./access { Uploader }
 import ./exam { Exam }
 import ./outcome { Outcome, Status }
 import ./state { Sheet, State, database, sheet_id }
@@ -23,6 +23,12 @@ pub fn add_routes(edit router: http.Router<Text>) {
 
 // A file that has been assessed, and is ready to be saved.
 data Upload { id: Text, file_name: Text, outcome: Outcome }
+
+// Uploads, with the exam that they were assessed against.
+type Batch { exam_id: Text, exam: Exam, uploads: List<Upload> }
+  claim every upload in @uploads {
+    upload.outcome.is_right_for(@exam) and upload.outcome is not :settled(_, _)
+  }
 
 // It has no version or score, since only the teacher may see those.
 data Receipt is Json { id: Text, file_name: Text, status: Status?, problem: Text?, is_repeat: Bool }
@@ -41,30 +47,46 @@ fn submit(caller: SignedIn<Text>, request: Request, course: Str, body: http.Body
   })
 
   // This is done before the change, so that other writers don't wait for it.
-  uploads = request.compute(() => form.files.map(file => assess(exam_id, exam, file)))
+  batch = request.compute(() => assess_all(exam_id, exam, form.files))
 
   contents = form.files.map(file => file.content[..])
   (by, folder) = (rules.caller(caller), database.upload_folder())
   attachments.create_many(by, teacher, folder, contents, database, (state, tx, files) => {
-    // The caller may have lost access since the read, or the exam may have been deleted.
+    // The caller may have lost access since the read.
     uploader = access.uploader(state, tx.members, caller, course)
-    if not state.exams.has((course, exam_id)) { fail access.no_such_exam() }
-
-    repeats = record(edit state, course, exam_id, uploads, files, tx.now)
-    var receipts = List<Receipt>()
-    for i, upload in uploads {
-      saved = state.sheets.get((course, exam_id, upload.id)) else panic("it's been recorded")
-      receipts.push(Receipt {
-        id: upload.id,
-        file_name: upload.file_name,
-        status: uploader.status(saved),
-        problem: upload.outcome.problem(),
-        is_repeat: repeats[i],
-      })
-    }
-
-    BatchReceipt { exam_id, sheets: receipts }
+    save(edit state, uploader, batch, files, tx.now)
   })
+}
+
+// `files` has the stored file of each of the batch's uploads.
+fn save(
+  edit state: State,
+  uploader: Uploader,
+  batch: Batch,
+  files: [attachments.File],
+  now: Moment,
+) -> BatchReceipt {
+  require files.size == batch.uploads.size
+
+  // The exam may have been deleted since the batch was assessed.
+  Batch { exam_id, exam, uploads } = batch
+  if not uploader.has_exam(state, exam_id, exam) { fail access.no_such_exam() }
+
+  course = uploader.course()
+  repeats = record(edit state, course, exam_id, uploads, files, now)
+  var receipts = List<Receipt>()
+  for i, upload in uploads {
+    saved = state.sheets.get((course, exam_id, upload.id)) else panic("it's been recorded")
+    receipts.push(Receipt {
+      id: upload.id,
+      file_name: upload.file_name,
+      status: uploader.status(saved),
+      problem: upload.outcome.problem(),
+      is_repeat: repeats[i],
+    })
+  }
+
+  BatchReceipt { exam_id, sheets: receipts }
 }
 
 // Saves a sheet for each upload that doesn't have one yet. Returns which of them already did.
@@ -91,26 +113,41 @@ fn record(
         or any j in 0..i { uploads[j].id == upload.id })
   }
 
-  // Any other has a row with its own name, file and outcome.
+  // Any other has a row of its own, and no other row is added.
   claim every i, upload in uploads {
     result[i]
-      or state.sheets.row((course, exam_id, upload.id)) == Private(course, Sheet {
-        file_name: upload.file_name,
-        file: files[i],
-        uploaded_at: now,
-        outcome: upload.outcome,
-      })
+      or is_row_of(state.sheets.row((course, exam_id, upload.id)), course, upload, files[i], now)
   }
 
-  // No other row is added.
   claim every key: (Text, Text, Text) {
     if (old state).sheets.row(key) is none and state.sheets.row(key) is not none {
-      key.0 == course and key.1 == exam_id and any upload in uploads { upload.id == key.2 }
+      any i, upload in uploads {
+        key == (course, exam_id, upload.id)
+          and is_row_of(state.sheets.row(key), course, upload, files[i], now)
+      }
     }
   }
 
   var repeats = List<Bool>()
   for i, upload in uploads {
+    invariant repeats.size == i
+    invariant every j in 0..i {
+      repeats[j]
+        or is_row_of(
+          state.sheets.row((course, exam_id, uploads[j].id)),
+          course,
+          uploads[j],
+          files[j],
+          now,
+        )
+    }
+
+    invariant every id: Text {
+      (state.sheets.row((course, exam_id, id)) is not none)
+        == ((old state).sheets.row((course, exam_id, id)) is not none
+          or any j in 0..i { uploads[j].id == id })
+    }
+
     is_repeat = state.sheets.has((course, exam_id, upload.id))
     repeats.push(is_repeat)
     if is_repeat { continue }
@@ -121,6 +158,22 @@ fn record(
   }
 
   repeats
+}
+
+// Whether the row is the course's, and has the upload's own name, file and outcome.
+spec fn is_row_of(
+  row: Private<Sheet>?,
+  course: Str,
+  upload: Upload,
+  file: attachments.File,
+  now: Moment,
+) -> Bool {
+  row is some(stored)
+    and stored.read(private_rows.read_as(course)) is some(sheet)
+    and sheet.file_name == upload.file_name
+    and sheet.file == file
+    and sheet.uploaded_at == now
+    and sheet.outcome == upload.outcome
 }
 
 // Returns the exam's name.
@@ -139,11 +192,19 @@ fn check_form(form: multipart.Form) -> Text {
   exam_name
 }
 
-fn assess(exam_id: Str, exam: Exam, file: multipart.UploadedFile) -> Upload {
-  claim result.file_name == file.header.client_file_name
-  claim result.id == sheet_id(exam_id, file.header.client_file_name, sha256.sha256(file.content))
-  claim result.outcome.is_read_from(file.content, exam) and result.outcome.is_right_for(exam)
+fn assess_all(exam_id: Str, exam: Exam, files: [multipart.UploadedFile]) -> Batch {
+  claim result.exam_id == exam_id and result.exam == exam and result.uploads.size == files.size
+  claim every i, file in files {
+    spec (upload, name) = (result.uploads[i], file.header.client_file_name)
+    upload.file_name == name
+      and upload.id == sheet_id(exam_id, name, sha256.sha256(file.content))
+      and upload.outcome.is_read_from(file.content, exam)
+  }
 
+  Batch { exam_id, exam, uploads: files.map(file => assess(exam_id, exam, file)) }
+}
+
+fn assess(exam_id: Str, exam: Exam, file: multipart.UploadedFile) -> Upload {
   file_name = file.header.client_file_name
   Upload {
     id: sheet_id(exam_id, file_name, sha256.sha256(file.content)),

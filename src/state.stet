@@ -88,28 +88,36 @@ pub State is saved_state.Stored {
 
     by_teacher = courses.all_old_rows(before.courses, course => course.teacher == tx.user_id)
       and courses.all_new_values(before.courses, course => course.teacher, id => id == tx.user_id)
-    tx.guard_rule("only its teacher can change a course", by_teacher)
+    kept_by_teacher = tx.keeps_rule("only its teacher can change a course", by_teacher)
+    proved require kept_by_teacher
 
     own_exams = exams.all_changes(before.exams, ((course, _), _, new) => {
       before.is_teacher(tx.user_id, course) and (new is none or new?.owner == course)
     })
 
-    tx.guard_rule("only a course's teacher can add or remove its exams", own_exams)
+    kept_own_exams = tx.keeps_rule("only a course's teacher can add or remove its exams", own_exams)
+    proved require kept_own_exams
 
     exams_are_fixed = exams.all_changes(before.exams, (_, was, new) => was is none or new is none)
-    tx.guard_rule("an exam never changes", exams_are_fixed)
+    kept_exams_are_fixed = tx.keeps_rule("an exam never changes", exams_are_fixed)
+    proved require kept_exams_are_fixed
 
-    own_sheets = sheets.all_changes(before.sheets, ((course, _, _), was, _) => {
+    // This one isn't proved, since a proof can't tell that `is_scanner` agrees with the route's
+    // check.
+    by_uploader = sheets.all_changes(before.sheets, ((course, _, _), _, _) => {
       before.is_teacher(tx.user_id, course)
-        or (was is none
-          and (before.is_assistant(tx.user_id, course)
-            or is_scanner(tx.members, tx.user_id, course)))
+        or before.is_assistant(tx.user_id, course)
+        or is_scanner(tx.members, tx.user_id, course)
     })
 
-    tx.guard_rule(
-      "a course's uploaders can add sheets, and only its teacher can change one",
-      own_sheets,
-    )
+    tx.guard_rule("only a course's uploaders can add sheets", by_uploader)
+
+    own_sheets = sheets.all_changes(before.sheets, ((course, _, _), was, _) => {
+      was is none or before.is_teacher(tx.user_id, course)
+    })
+
+    kept_own_sheets = tx.keeps_rule("only its teacher can change or delete a sheet", own_sheets)
+    proved require kept_own_sheets
 
     rightly_graded = sheets.all_changes(before.sheets, ((course, exam_id, _), _, new) => {
       stored = new else return true
@@ -120,7 +128,9 @@ pub State is saved_state.Stored {
         and sheet.outcome.is_right_for(exam)
     })
 
-    tx.guard_rule("a sheet's outcome follows from its marks and its exam's keys", rightly_graded)
+    kept_rightly_graded =
+      tx.keeps_rule("a sheet's outcome follows from its marks and its exam's keys", rightly_graded)
+    proved require kept_rightly_graded
 
     uploads_are_fixed = sheets.all_changes(before.sheets, ((course, _, _), was, new) => {
       (some(earlier), some(later)) = (was, new) else return true
@@ -130,7 +140,9 @@ pub State is saved_state.Stored {
         and sheet.is_same_upload(changed)
     })
 
-    tx.guard_rule("a saved sheet's file, student and marks never change", uploads_are_fixed)
+    kept_uploads_are_fixed =
+      tx.keeps_rule("a saved sheet's file, student and marks never change", uploads_are_fixed)
+    proved require kept_uploads_are_fixed
 
     // Only its teacher can change a saved sheet, so nobody else can settle one.
     added_unsettled = sheets.all_changes(before.sheets, ((course, _, _), was, new) => {
@@ -139,7 +151,8 @@ pub State is saved_state.Stored {
         and sheet.outcome is not :settled(_, _)
     })
 
-    tx.guard_rule("a sheet isn't settled when it's added", added_unsettled)
+    kept_added_unsettled = tx.keeps_rule("a sheet isn't settled when it's added", added_unsettled)
+    proved require kept_added_unsettled
 
     // The store hashes each file itself, so this also catches a row that got another upload's file.
     named_by_file = sheets.all_changes(before.sheets, ((course, exam_id, id), was, new) => {
@@ -155,7 +168,8 @@ pub State is saved_state.Stored {
       before.exams,
       (key, _, new) => new is not none or sheets.count_under(key) == 0,
     )
-    tx.guard_rule("an exam's sheets are deleted with it", no_strays)
+    kept_no_strays = tx.keeps_rule("an exam's sheets are deleted with it", no_strays)
+    proved require kept_no_strays
 
     // A quota has a message, so going over it gets 409 and that text, and not 500.
     tx.guard_rule(

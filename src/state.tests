@@ -116,7 +116,7 @@ test "a course has at most 200 exams" {
   expect is_within == (added == 198)
 }
 
-test "a course's uploaders can add sheets, and only its teacher can change one" {
+test "a course's uploaders can add sheets, and only its teacher can delete one" {
   user = each("ann", "tom", "bo", "key:unknown")
   added = sheet_in("bio", graded(1))
   expect is_allowed(user, state => state.sheets.insert(key_in("quiz"), added))
