@@ -75,6 +75,21 @@ fn is_scanner(everyone: Members, user_id: Str, course: Str) -> Bool {
   api_keys.list(everyone, :team(course)).any(key => key.id == key_id)
 }
 
+// Every saved sheet has an exam, and its outcome follows from that exam's keys.
+spec fn State.is_rightly_graded(self) -> Bool {
+  every key: (Text, Text, Text) {
+    if @sheets.row(key) is some(stored) {
+      spec reader = private_rows.read_as(key.0)
+      stored.read(reader) is some(sheet)
+        and @exams.row((key.0, key.1)) is some(stored_exam)
+        and stored_exam.read(reader) is some(exam)
+        and sheet.outcome.is_right_for(exam)
+    }
+  }
+}
+
+pub proof fn a_new_store_is_rightly_graded() { claim State {}.is_rightly_graded() }
+
 pub const database = saved_state.Database<State>.new()
 
 pub State is saved_state.Stored {
@@ -170,6 +185,12 @@ pub State is saved_state.Stored {
     )
     kept_no_strays = tx.keeps_rule("an exam's sheets are deleted with it", no_strays)
     proved require kept_no_strays
+
+    // Each rule above looks at just the rows that changed. Together, they keep all the others
+    // right.
+    if not tx.skips_proof {
+      proved require if before.is_rightly_graded() { after.is_rightly_graded() }
+    }
 
     // A quota has a message, so going over it gets 409 and that text, and not 500.
     tx.guard_rule(
