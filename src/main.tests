@@ -59,7 +59,8 @@ test "no sequence of requests breaks a rule" (seed: request_search.Seed) {
 
 // This runs in two worlds, and Ann creates her course in only one. Then Bo and a guest try every
 // route, and the test fails if they're sent anything different. It tries each id and word of the
-// scene in each input, so a scene with an exam in it is too large to finish.
+// scene in each input, so a scene with an exam in it is too large to finish, and secrets.tests
+// covers keys and grades.
 test "no outsider can tell that a course exists" {
   set_time_limit(5m)
   two_worlds.run(with_server, worlds => {
