@@ -47,7 +47,7 @@ pub fn Teacher.sheet(self, state: State, exam_id: Str, id: Str) -> Sheet {
 }
 
 // Someone who may add sheets to a course. The files count against `teacher`'s quota.
-pub check Uploader { reader: Reader, is_scanner: Bool, pub teacher: Text }
+pub check Uploader { reader: Reader, pub readonly is_scanner: Bool, pub teacher: Text }
 
 pub fn uploader(state: State, everyone: Members, caller: SignedIn<Text>, course: Str) -> Uploader {
   claim succeeds
@@ -56,6 +56,9 @@ pub fn uploader(state: State, everyone: Members, caller: SignedIn<Text>, course:
         or row.assistants.has(caller.id)
         or api_keys.team_of(everyone, caller) == course))
   claim if succeeds { result.reader.owner == course }
+  claim if succeeds {
+    result.is_scanner == (api_keys.team_of(everyone, caller) == course)
+  }
 
   found = error.found(state.courses.get(course))
   is_scanner = api_keys.team_of(everyone, caller) == course

@@ -22,17 +22,24 @@ pub fn add_routes(edit router: http.Router<Text>) {
 }
 
 // A file that has been assessed, and is ready to be saved.
-data Upload { id: Text, file_name: Text, outcome: Outcome }
+pub data Upload { id: Text, file_name: Text, outcome: Outcome }
 
 // Uploads, with the exam that they were assessed against.
-type Batch { exam_id: Text, exam: Exam, uploads: List<Upload> }
+pub type Batch { exam_id: Text, exam: Exam, pub readonly uploads: List<Upload> }
   claim every upload in @uploads {
     upload.outcome.is_right_for(@exam) and upload.outcome is not :settled(_, _)
   }
 
 // It has no version or score, since only the teacher may see those.
-data Receipt is Json { id: Text, file_name: Text, status: Status?, problem: Text?, is_repeat: Bool }
-data BatchReceipt is Json { exam_id: Text, sheets: List<Receipt> }
+pub data Receipt is Json {
+  id: Text,
+  file_name: Text,
+  status: Status?,
+  problem: Text?,
+  is_repeat: Bool,
+}
+
+pub data BatchReceipt is Json { exam_id: Text, sheets: List<Receipt> }
 
 fn submit(caller: SignedIn<Text>, request: Request, course: Str, body: http.Body) -> BatchReceipt {
   // A large batch takes long enough to parse that it would hold up other requests.
@@ -59,7 +66,7 @@ fn submit(caller: SignedIn<Text>, request: Request, course: Str, body: http.Body
 }
 
 // `files` has the stored file of each of the batch's uploads.
-fn save(
+pub fn save(
   edit state: State,
   uploader: Uploader,
   batch: Batch,
@@ -67,6 +74,23 @@ fn save(
   now: Moment,
 ) -> BatchReceipt {
   require files.size == batch.uploads.size
+  claim succeeds == uploader.has_exam(old state, batch.exam_id, batch.exam)
+  claim if fails refusal { identical(refusal, access.no_such_exam()) }
+
+  // Each upload gets a receipt of its own.
+  claim if succeeds {
+    result.exam_id == batch.exam_id
+      and result.sheets.size == batch.uploads.size
+      and every i, upload in batch.uploads {
+        spec receipt = result.sheets[i]
+        receipt.id == upload.id
+          and receipt.file_name == upload.file_name
+          and receipt.problem == upload.outcome.problem()
+          and receipt.is_repeat
+            == was_sent_before(old state, uploader.course(), batch.exam_id, batch.uploads, i)
+          and (receipt.status is none) == uploader.is_scanner
+      }
+  }
 
   // The exam may have been deleted since the batch was assessed.
   Batch { exam_id, exam, uploads } = batch
@@ -106,14 +130,11 @@ fn record(
     }
   }
 
-  // An upload is a repeat just if its id was saved before, or came earlier in this batch.
-  claim result.size == uploads.size and every i, upload in uploads {
-    result[i]
-      == ((old state).sheets.row((course, exam_id, upload.id)) is not none
-        or any j in 0..i { uploads[j].id == upload.id })
+  claim result.size == uploads.size and every i, is_repeat in result {
+    is_repeat == was_sent_before(old state, course, exam_id, uploads, i)
   }
 
-  // Any other has a row of its own, and no other row is added.
+  // An upload that isn't a repeat has a row of its own, and no other row is added.
   claim every i, upload in uploads {
     result[i]
       or is_row_of(state.sheets.row((course, exam_id, upload.id)), course, upload, files[i], now)
@@ -160,6 +181,19 @@ fn record(
   repeats
 }
 
+// Whether the upload at `i` has the id of a saved sheet, or of an earlier upload in its batch.
+spec fn was_sent_before(
+  state: State,
+  course: Str,
+  exam_id: Str,
+  uploads: [Upload],
+  i: Int,
+) -> Bool {
+  uploads.get(i) is some(upload)
+    and (state.sheets.row((course, exam_id, upload.id)) is not none
+      or any j in 0..i { uploads[j].id == upload.id })
+}
+
 // Whether the row is the course's, and has the upload's own name, file and outcome.
 spec fn is_row_of(
   row: Private<Sheet>?,
@@ -192,7 +226,7 @@ fn check_form(form: multipart.Form) -> Text {
   exam_name
 }
 
-fn assess_all(exam_id: Str, exam: Exam, files: [multipart.UploadedFile]) -> Batch {
+pub fn assess_all(exam_id: Str, exam: Exam, files: [multipart.UploadedFile]) -> Batch {
   claim result.exam_id == exam_id and result.exam == exam and result.uploads.size == files.size
   claim every i, file in files {
     spec (upload, name) = (result.uploads[i], file.header.client_file_name)

@@ -17,11 +17,16 @@ import ./exams
 import ./grades
 import ./results
 import ./scanners
+import ./secrets
 import ./state { database }
 
 // A course's private rows can only be read by the rules, or by way of these functions in
 // access.stet, whose claims say for whom.
 claim never uses private_rows.read_as except [access.teacher, access.uploader, state.State.rules]
+claim never uses private_rows.Private.read_for_index except [state.ExamIndexes.add_keys]
+
+// This is the one way that anyone but a teacher gets an exam with its keys.
+claim never uses access.Uploader.exam_named except [batches.submit]
 
 fn add_routes(edit router: http.Router<Text>) {
   accounts.add_routes(edit router)

@@ -181,11 +181,11 @@ fn seen_by(role: Role, world: World) -> List<Seen> {
   seen
 }
 
-const batches = "POST /courses/:course/batches"
+const batch_route = "POST /courses/:course/batches"
 
 // An assistant is trusted with whether each file that they send ties, and with nothing else.
 fn Seen.as_compared_for(self, role: Role) -> Seen {
-  if role != :assistant or @route != batches { return self }
+  if role != :assistant or @route != batch_route { return self }
   var reply = copy @reply
   for status in ["graded", "ambiguous", "settled"] {
     reply = reply.replace("\"status\":\"{status}\"", "")
@@ -206,7 +206,8 @@ test "nobody but the teacher is sent anything that depends on the keys or the gr
   }
 
   // A server that took no batches would pass too.
-  was_accepted = usual.any(seen => seen.route == batches and seen.reply.starts_with("HTTP/1.1 200"))
+  was_accepted =
+    usual.any(seen => seen.route == batch_route and seen.reply.starts_with("HTTP/1.1 200"))
   expect was_accepted == (role is :assistant | :scanner)
 }
 

@@ -1,0 +1,104 @@
+// Proves that what anyone but a course's teacher is told doesn't depend on its keys or grades.
+// Nothing calls this code. secrets.tests tries the same on the real routes.
+import error
+import multipart
+import server/attachments
+import server/http { SignedIn }
+import server/members { Members }
+import ./access { Uploader }
+import ./batches { Receipt }
+import ./exam { Exam }
+import ./exam_form
+import ./state { State }
+
+type Answer<T> = replied(T) | refused(error.Error)
+
+fn answer<T>(make_reply: fn() -> T fails error.Error) -> Answer<T> {
+  :replied(make_reply() catch refusal { return :refused(refusal) })
+}
+
+// A teacher's routes begin with this check. It refuses everyone else, in words that don't depend on
+// any exam or sheet.
+pub fn a_refusal_says_nothing(a: State, b: State, user_id: Str, course: Str) -> ProofOnly<Bool>
+    fails nothing {
+  proved require identical(a.courses, b.courses)
+  claim result
+
+  if a.courses.get(course)?.teacher == user_id { return proof_only(true) }
+  first = answer(() => { _ = access.teacher(a, user_id, course) })
+  second = answer(() => { _ = access.teacher(b, user_id, course) })
+  proof_only(first is :refused(_) and identical(first, second))
+}
+
+// Nor does an uploader's check say anything of them, to someone whom it refuses.
+pub fn an_upload_is_refused_alike(
+  a: State,
+  b: State,
+  everyone: Members,
+  caller: SignedIn<Text>,
+  course: Str,
+) -> ProofOnly<Bool> fails nothing {
+  proved require identical(a.courses, b.courses)
+  claim result
+
+  first = answer(() => { _ = access.uploader(a, everyone, caller, course) })
+  second = answer(() => { _ = access.uploader(b, everyone, caller, course) })
+  proof_only(identical(first, second))
+}
+
+// Whether two exams differ only in their versions, which have the keys.
+spec fn look_alike(a: Exam, b: Exam) -> Bool {
+  a.name == b.name
+    and a.options == b.options
+    and a.question_count == b.question_count
+    and a.maximum == b.maximum
+}
+
+pub proof fn a_summary_hides_the_keys(id: Str, a: Exam, b: Exam) {
+  require look_alike(a, b)
+  claim exam_form.summary(id, a) == exam_form.summary(id, b)
+}
+
+// Whether the two states have sheets under the same ids, whatever is in them.
+spec fn have_same_ids(a: State, b: State) -> Bool {
+  every key: (Text, Text, Text) { (a.sheets.row(key) is none) == (b.sheets.row(key) is none) }
+}
+
+// This assesses and saves the same files in two states, as `batches.submit` does, against exams
+// that have other keys. A scanner gets the same receipts from both, and so does anyone else, apart
+// from each sheet's status.
+pub fn a_receipt_hides_keys_and_grades(
+  edit a: State,
+  edit b: State,
+  exam_a: Exam,
+  exam_b: Exam,
+  uploader: Uploader,
+  exam_id: Str,
+  files: [multipart.UploadedFile],
+  stored: [attachments.File],
+  now: Moment,
+) -> ProofOnly<Bool> {
+  proved require look_alike(exam_a, exam_b), have_same_ids(a, b), stored.size == files.size
+  proved require uploader.has_exam(a, exam_id, exam_a), uploader.has_exam(b, exam_id, exam_b)
+  claim succeeds and result
+
+  batch_a = batches.assess_all(exam_id, exam_a, files)
+  batch_b = batches.assess_all(exam_id, exam_b, files)
+  prove every i in 0..files.size { batch_a.uploads[i].id == batch_b.uploads[i].id }
+  prove every i in 0..files.size {
+    batch_a.uploads[i].outcome.problem() == batch_b.uploads[i].outcome.problem()
+  }
+
+  first = batches.save(edit a, uploader, batch_a, stored, now)
+  second = batches.save(edit b, uploader, batch_b, stored, now)
+  proof_only(
+    first.exam_id == second.exam_id
+      and first.sheets.size == second.sheets.size
+      and every i,
+    receipt in first.sheets {
+      spec other = second.sheets[i]
+      Receipt { ..receipt, status: other.status } == other
+        and if uploader.is_scanner { receipt == other }
+    },
+  )
+}
