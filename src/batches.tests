@@ -112,3 +112,29 @@ test "a batch that races its exam's replacement is saved in the exam that graded
     expect ann.get("{course}/exams/{new_id}/sheets").int_at("sheets.size") == Int(is_in_new)
   })
 }
+
+test "a batch that races its sender's removal is saved whole, or refused and not saved" {
+  with_quiz((ann, course, quiz) => {
+    is_scanner = each(false, true)
+    (sender, place) = if is_scanner {
+      new_scanner(ann, course)
+    } else {
+      new_assistant(ann, course, "tom")
+    }
+
+    replies = simulate(only: [], () => tasks.map_index(2, i => {
+      if i == 0 {
+        upload(sender, course, [sheet("s1", perfect), sheet("s2", tied)])
+      } else {
+        ann.delete(place)
+      }
+    }))
+
+    expect replies[1].status() == 204
+    status = replies[0].status()
+    expect ann.get("{quiz}/sheets").int_at("sheets.size") == if status == 200 { 2 } else { 0 }
+
+    // A revoked key gets 401, unless it's revoked just after signing in, and is then an outsider's.
+    expect status is 200 | 404 or (is_scanner and status == 401)
+  })
+}
