@@ -1,5 +1,5 @@
 import tasks
-import server/scenarios { power_loss, start }
+import server/scenarios { anonymous, power_loss, start }
 import ./helpers {
   quiz_json, new_assistant, new_scanner, partial, perfect, send_form, sheet, tied, upload,
   with_quiz,
@@ -37,6 +37,26 @@ test "a batch needs the name of one of the course's exams, and some files" {
     expect upload(ann, course, []).status() == 400
     expect upload(ann, course, [("n".repeat(256), "")]).status() == 400
     expect send_form(ann, course, [:file("sheet", "a.txt", "", "")]).status() == 400
+  })
+}
+
+test "a batch can have 999 files with names of 255 bytes, and one more file loses them all" {
+  set_time_limit(2m)
+  with_quiz((ann, course, quiz) => {
+    files: List<(Text, Text)> = List.filled_by(1_000, i => ("{i}".pad_start(255, 'n'), ""))
+    expect upload(ann, course, files).status() == 413
+    expect ann.get("{quiz}/sheets").int_at("sheets.size") == 0
+    expect upload(ann, course, files[..999]).int_at("sheets.size") == 999
+  })
+}
+
+test "a file counts against the teacher's quota, whoever sends it" {
+  with_quiz((ann, course, _) => {
+    sender = each(new_assistant(ann, course, "tom").0, new_scanner(ann, course).0)
+    expect upload(sender, course, [sheet("s1", perfect)]).status() == 200
+    id = anonymous().post("/login", "name=ann&password=ann+password", :form).text_at("id")
+    owners = scenarios.stored_rows("kit_files").map(row => json.parse(row.value).at("owner").text())
+    expect owners == [id]
   })
 }
 

@@ -39,3 +39,43 @@ test "versions have to be alike in size and worth, and differ in name and answer
   expect refusal(`{"name":"B","questions":[{"correct":"A","points":2.5},{"correct":"CB"}]}`)
     .contains("same answers")
 }
+
+// No two of its versions have the same name or answers.
+fn is_accepted(options: Int, version_count: Int, question_count: Int, name: Str = "Quiz") -> Bool {
+  versions = List.filled_by(version_count, version => {
+    questions = List.filled_by(
+      question_count,
+      _ => json.object().put("correct", bubbles.to_letters(u32(version + 1))).finish(),
+    )
+    "\{\"name\":\"v{version}\",\"questions\":[{questions.join(",")}]}"
+  })
+
+  text = "\{\"name\":\"{name}\",\"options\":{options},\"versions\":[{versions.join(",")}]}"
+  _ = json.decode<ExamForm>(text).to_exam() catch _ { return false }
+  true
+}
+
+test "an exam has 2 to 26 options, 2 to 26 versions, 1 to 500 questions and a short name" {
+  expect is_accepted(2, 2, 1) and is_accepted(26, 26, 1) and is_accepted(2, 2, 500)
+  expect not is_accepted(each(1, 27), 2, 1)
+  expect not is_accepted(26, each(1, 27), 1)
+  expect not is_accepted(2, 2, each(0, 501))
+  expect is_accepted(2, 2, 1, "n".repeat(200)) and not is_accepted(2, 2, 1, "n".repeat(201))
+}
+
+// The second version is the first one backward, with one more question whose answer differs.
+test "an exam has the keys and points that its teacher sent" (drawn: List<(u32, QuestionPoints)>) {
+  common = drawn.first_items(max_questions - 1).map(((bits, points)) => QuestionForm {
+    correct: bubbles.to_letters(max(bits & bubbles.all_filled(26), 1)),
+    points,
+  })
+
+  versions: VersionForms = [
+    VersionForm { name: "red", questions: common + [QuestionForm { correct: "A" }] },
+    VersionForm { name: "blue", questions: common.reversed() + [QuestionForm { correct: "Z" }] },
+  ]
+
+  made = ExamForm { name: "Quiz", options: 26, versions }.to_exam()
+  expect made.versions.map(version => version_form(version)) == versions
+  expect made.maximum == drawn.first_items(max_questions - 1).sum(((_, points)) => points) + 1
+}

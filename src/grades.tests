@@ -43,6 +43,15 @@ test "a student with two sheets has two rows, which say so" {
   })
 }
 
+test "a student's sheets are counted whatever their status, and nobody else's are" {
+  with_quiz((ann, course, quiz) => {
+    files = [sheet("al", perfect), sheet("al", tied), sheet("al", ""), sheet("alf", perfect)]
+    _ = upload(ann, course, files)
+    expect rows_of(ann, quiz).map(it => it.note.ends_with("this student has 3 sheets"))
+      == [true, true, true, false]
+  })
+}
+
 test "a spreadsheet won't run a student's id as a formula, or drop its zeros" {
   with_quiz((ann, course, quiz) => {
     _ = upload(ann, course, [sheet("=1+1", perfect), sheet("007", perfect)])

@@ -15,6 +15,7 @@ const version_count = 26
 const question_count = 500
 const batch_size = 999
 const sheet_count = 10_000
+const max_body = 16 << 20
 
 data Joined is Json { token: Text }
 data Created is Json { id: Text }
@@ -55,7 +56,19 @@ fn upload(api: web.Client, course: Str, first: Int, end: Int) -> Int {
   var parts: List<multipart.Part> = [:field("exam", "Final")]
   for file in files { parts.push(:file("sheet", "scan.txt", "text/plain", file)) }
 
-  form = multipart.encode(parts)
+  send(api, course, multipart.encode(parts))
+}
+
+// A batch of one unreadable file, whose body has just `size` bytes.
+fn form_of_size(size: Int) -> multipart.EncodedForm {
+  form_with("x".repeat(size - form_with("").body.size))
+}
+
+fn form_with(file: Str) -> multipart.EncodedForm {
+  multipart.encode([:field("exam", "Final"), :file("sheet", "scan.txt", "text/plain", file)])
+}
+
+fn send(api: web.Client, course: Str, form: multipart.EncodedForm) -> Int {
   call = web.Request { method: "POST", body: :bytes(form.content_type, form.body), timeout: 120s }
   :response(reply) = api.send("/courses/{course}/batches", call) else panic("there was no reply")
   reply.status
@@ -106,6 +119,12 @@ fn main() {
   }
 
   _ = api.request("/courses/{course}/exams/{exam}", web.Request { method: "DELETE" })
+
+  _ = api.post_json<Created>("/courses/{course}/exams", exam_json())
+  if send(api, course, form_of_size(max_body)) != 200 { panic("the largest body was refused") }
+  if send(api, course, form_of_size(max_body + 1)) != 413 {
+    panic("a byte too many wasn't refused")
+  }
 
   // On Windows, :term is a kill.
   stopped = exec.stop(server, :term, 30s)
