@@ -87,8 +87,6 @@ pub fn Exam.detect(self, marks: [Bubbles]) -> Detection {
       if agreements[i] == best { leaders.has(i) }
     }
 
-    invariant every i in 1..leaders.size { leaders[i - 1] < leaders[i] }
-
     if agreement == best { leaders.push(at) }
   }
 

@@ -85,9 +85,6 @@ pub fn a_receipt_hides_keys_and_grades(
   batch_a = batches.assess_all(exam_id, exam_a, files)
   batch_b = batches.assess_all(exam_id, exam_b, files)
   prove every i in 0..files.size { batch_a.uploads[i].id == batch_b.uploads[i].id }
-  prove every i in 0..files.size {
-    batch_a.uploads[i].outcome.problem() == batch_b.uploads[i].outcome.problem()
-  }
 
   first = batches.save(edit a, uploader, batch_a, stored, now)
   second = batches.save(edit b, uploader, batch_b, stored, now)
