@@ -92,6 +92,15 @@ pub fn save(
       }
   }
 
+  // A receipt is only given for a sheet that's been saved.
+  claim if succeeds {
+    every i, upload in batch.uploads {
+      spec row = state.sheets.row((uploader.course(), batch.exam_id, upload.id))
+      row is not none
+        and (result.sheets[i].is_repeat or is_row_of(row, uploader.course(), upload, files[i], now))
+    }
+  }
+
   // The exam may have been deleted since the batch was assessed.
   Batch { exam_id, exam, uploads } = batch
   if not uploader.has_exam(state, exam_id, exam) { fail access.no_such_exam() }

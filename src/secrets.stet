@@ -88,14 +88,11 @@ pub fn a_receipt_hides_keys_and_grades(
 
   first = batches.save(edit a, uploader, batch_a, stored, now)
   second = batches.save(edit b, uploader, batch_b, stored, now)
-  proof_only(
-    first.exam_id == second.exam_id
-      and first.sheets.size == second.sheets.size
-      and every i,
-    receipt in first.sheets {
-      spec other = second.sheets[i]
-      Receipt { ..receipt, status: other.status } == other
-        and if uploader.is_scanner { receipt == other }
-    },
-  )
+  spec agree = first.sheets.size == second.sheets.size and every i, receipt in first.sheets {
+    spec other = second.sheets[i]
+    Receipt { ..receipt, status: other.status } == other
+      and if uploader.is_scanner { receipt == other }
+  }
+
+  proof_only(first.exam_id == second.exam_id and agree)
 }
