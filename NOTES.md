@@ -12,6 +12,10 @@
 - **How is partial credit worked out?** The spec only gives its bounds. Here each wrong mark cancels
   a right one, and what's left earns its share of the points, rounded down to a hundredth. So
   marking all four options earns two thirds of a question that has three correct ones.
+- **How far are uploaders trusted?** An assistant's receipt says whether each sheet tied, so one who
+  uploads many made-up sheets could work out the keys. An assistant or a scanner can also confirm an
+  exact guess at a student's file, by its `is_repeat`. Each new guess leaves a sheet that the teacher
+  sees. If that's too much trust, leave those two fields out of their receipts.
 
 ## What must always hold
 
@@ -25,6 +29,7 @@
 5. Sending a batch again doesn't record its sheets twice.
 6. Only a course's teacher sees its answer keys and grades, and only the teacher, their assistants
    and their scanner can add sheets.
+7. A saved sheet's file, student and marks never change, and only the teacher can settle it.
 
 ## Other rules
 

@@ -88,23 +88,56 @@ These are under `/courses/:course`, and are for its teacher unless they say othe
 
 ## What's proved, and what isn't
 
-Proved for every exam and every set of marks:
+The proofs trust sign-in, the store and the other libraries, and don't rule out a panic, which fails
+the request.
 
-- A detected version agrees with the marks more than every other does. A tie is reported only if
-  two or more agree most, and the service doesn't grade that sheet.
+**Grading** is proved for every exam and every file:
+
+- A file is readable just if it's text that names a student and has a good row for each question.
+  Its marks are then the file's own, bubble for bubble. Any other file is held as unreadable. Taking
+  the id out of the first line, and which problem is reported, are only tested.
+- A detected version agrees with the marks more than every other does. Otherwise the sheet ties,
+  the tie lists just the versions that agree most, and the service doesn't grade it.
 - A blank sheet always ties, and a perfect one is never detected as another version.
-- A question's credit is between zero and its points, and is full only if exactly the correct
-  options are marked. So marking everything earns full credit only if everything is correct.
-- A total is the sum of the questions' credits, and is never above the exam's maximum.
-- Assessing a file never refuses it, and recording a batch leaves a row for each assessed file and
-  changes no earlier sheet.
+- A question's credit is exactly as described above, and lies between zero and its points. It's full
+  only if just the correct options are marked, so marking everything earns it only if everything is
+  correct. A wrong mark never raises it, and a right one never lowers it.
+- A total is the sum of the credits. It's never above the exam's maximum, and just a perfect sheet
+  earns that.
+- Every tied sheet can be settled, and no other. It keeps its student and marks, and is graded
+  against the version that's given. Finding that version by its name is only tested.
+
+**Saving a batch** is proved to give each file a receipt and a row. A new row has that file's own
+name, student, marks and grade. A repeat adds nothing, and no earlier sheet changes. Taking the
+files out of the request is only tested.
+
+**Saved data** is proved to keep these rules, whichever route changes it. They're also checked at
+each change.
+
+- Every saved sheet has an exam, and its grade or tie follows from its marks and that exam's keys.
+- A saved sheet's file, student and marks never change, and nor does an exam.
+- No sheet is added as `settled`, and only the teacher changes or deletes one.
+- Only its teacher changes a course or its assistants, or adds or removes its exams.
+
+These are only checked at run time, on every change: only a course's uploaders add sheets, a new
+sheet's id comes from the file that's stored with it, and the limits on courses, exams, assistants
+and sheets.
+
+**Keys and grades are hidden.** It's proved that:
+
 - The check for a teacher passes just the course's teacher, and the check for an uploader passes just
-  them, their assistants and the course's scanner keys. Sign-in and the store are trusted.
+  them, their assistants and the course's scanner keys. Apart from the store's rules and its index
+  of names, nothing can look inside an exam or a sheet without passing one of them.
+- Neither check's refusal depends on any exam or sheet, and an exam's entry in the list doesn't
+  depend on its keys.
+- A scanner's receipts don't depend on the keys or on any grade, and an assistant's do only in their
+  `status`. Both do show which files were sent before.
 
-Checked at run time, on every change: a saved grade follows from the sheet's marks and its exam's
-keys, only a course's uploaders add sheets, and only its teacher changes anything else in its
-exams, sheets or assistants.
+Those proofs stop short of the handlers. That each one makes the right check of its real caller, and
+sends nothing more, is only tested: every route but those for signing in and out is tried as an
+assistant, a scanner and outsiders, on servers whose keys or grades differ. Nothing checks how long
+a reply takes.
 
-Only tested: reading sheet files and exams, the exact amount of partial credit, passing each file
-from the request to the store, the replies and the spreadsheet, that each route makes the right
-check of its caller, and that batches survive crashes, races and retries.
+**Also only tested:** reading an exam from JSON, the limits on a request, what the teacher is shown
+in the lists and the spreadsheet (against a plain list of sheets), and that batches survive crashes,
+races and retries.
