@@ -38,3 +38,20 @@ test "a bad key is refused, with the field at fault" {
     expect reply.status() == 400 and reply.text_at("field") == "versions[1].questions[2].correct"
   })
 }
+
+// Green has red's three answers and one more, so no sheet could agree with red most.
+test "an exam is refused if one of its versions could never be detected" {
+  with_server(() => {
+    ann = sign_up("ann")
+    exam = `
+      {"name":"Quiz","options":4,"versions":[
+        {"name":"red","questions":[{"correct":"A"},{"correct":"B"},{"correct":"C"}]},
+        {"name":"green","questions":[{"correct":"A"},{"correct":"B"},{"correct":"CD"}]},
+        {"name":"blue","questions":[{"correct":"B"},{"correct":"C"},{"correct":"A"}]},
+        {"name":"gold","questions":[{"correct":"C"},{"correct":"A"},{"correct":"B"}]}]}
+      `
+
+    reply = ann.post("{add_course(ann)}/exams", exam)
+    expect reply.status() == 400 and reply.text_at("field") == "versions[0]"
+  })
+}
