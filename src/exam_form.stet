@@ -20,6 +20,13 @@ pub data ExamForm is Json { name: Name, options: OptionCount, versions: VersionF
 
 // Fails with a 400 that names the field at fault.
 pub fn ExamForm.to_exam(self) -> Exam {
+  // Whichever version a student is handed, getting everything right has it detected.
+  claim if succeeds {
+    every own, version in result.versions {
+      result.detect(version.questions.map(question => question.correct)) == :version(own)
+    }
+  }
+
   var versions = List<Version>()
   for at, form in @versions {
     field = "versions[{at}]"

@@ -79,3 +79,25 @@ test "an exam has the keys and points that its teacher sent" (drawn: List<(u32, 
   expect made.versions.map(version => version_form(version)) == versions
   expect made.maximum == drawn.first_items(max_questions - 1).sum(((_, points)) => points) + 1
 }
+
+// With so few bubbles, one key often has all of another's.
+type Answer = u32 where 1 <= it < 8
+type Keys = List<[Answer; 2]> where 2 <= it.size <= 4
+
+test "an exam is accepted just if each key has a bubble that each other one lacks" (keys: Keys) {
+  var versions = List<VersionForm>(), filled = List<List<Text>>()
+  for at, key in keys {
+    questions = key.map(answer => QuestionForm { correct: bubbles.to_letters(answer) })
+    versions.push(VersionForm { name: "v{at}", questions })
+    filled.push([0, 1].flat_map(i => questions[i].correct.char_list().map(char => "{i}{char}")))
+  }
+
+  // Each key is within itself.
+  are_distinct = filled.all(own => filled.count(other => own.all(it => other.has(it))) == 1)
+  _ = ExamForm { name: "Quiz", options: 3, versions }.to_exam() catch _ {
+    expect not are_distinct
+    return
+  }
+
+  expect are_distinct
+}
