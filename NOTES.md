@@ -35,8 +35,8 @@
 
 - An exam has 2 to 26 versions, 2 to 26 options and 1 to 500 questions, each worth 0.01 to 1,000
   points. Every question has the exam's number of options, and at least one that's correct.
-- Versions must have the same number of questions and the same maximum, and different names and
-  answers.
+- Versions must have the same number of questions, the same maximum and different names. An exam is
+  refused if one key has all of another's correct bubbles, since that other could never be detected.
 - An exam can't be edited. To correct a key, delete the exam, save it again and upload its sheets.
 - An exam's name is unique in its course, and a batch has to spell it exactly. Names and students'
   ids have at most 200 bytes.

@@ -98,7 +98,8 @@ the request.
   the id out of the first line, and which problem is reported, are only tested.
 - A detected version agrees with the marks more than every other does. Otherwise the sheet ties,
   the tie lists just the versions that agree most, and the service doesn't grade it.
-- A blank sheet always ties, and a perfect one is never detected as another version.
+- A blank sheet always ties, and a perfect one is never detected as another version. A new exam is
+  accepted only after a check that no perfect sheet would tie. Which exams pass is only tested.
 - A question's credit is exactly as described above, and lies between zero and its points. It's full
   only if just the correct options are marked, so marking everything earns it only if everything is
   correct. A wrong mark never raises it, and a right one never lowers it.

@@ -41,7 +41,18 @@ pub fn ExamForm.to_exam(self) -> Exam {
   }
 
   (question_count, maximum) = (versions[0].questions.size, versions[0].maximum())
-  Exam { name: @name, options: @options, question_count, maximum, versions }
+  made = Exam { name: @name, options: @options, question_count, maximum, versions }
+
+  // If a version's perfect sheet ties, another key agrees at least as much with any sheet. This
+  // goes backward so that, of two that are the same, the later one is blamed.
+  for at, version in reverse made.versions {
+    if made.detect(version.questions.map(question => question.correct)) != :version(at) {
+      reason: error.Sentence = "can't be detected, as another version has all of its answers"
+      fail error.with_field(error.bad_request(reason), "versions[{at}]")
+    }
+  }
+
+  made
 }
 
 fn VersionForm.to_version(self, options: OptionCount, field: Str) -> Version {
@@ -64,11 +75,6 @@ fn clash(a: Version, b: Version) -> error.Sentence? {
   if a.name == b.name { return "has the same name as another version" }
   if a.questions.size != b.questions.size { return "must have as many questions as the others" }
   if a.maximum() != b.maximum() { return "must be worth as many points as the others" }
-
-  if a.questions.map(it => it.correct) == b.questions.map(it => it.correct) {
-    return "has the same answers as another version, so their sheets would always tie"
-  }
-
   none
 }
 

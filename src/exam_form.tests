@@ -37,16 +37,17 @@ test "versions have to be alike in size and worth, and differ in name and answer
   expect refusal(`{"name":"A","questions":[{"correct":"B"},{"correct":"C","points":2.5}]}`)
     .contains("same name")
   expect refusal(`{"name":"B","questions":[{"correct":"A","points":2.5},{"correct":"CB"}]}`)
-    .contains("same answers")
+    .starts_with("versions[1] can't be detected")
 }
 
-// No two of its versions have the same name or answers.
+// Each version has its own name and answers, as long as there are enough options or two questions.
 fn is_accepted(options: Int, version_count: Int, question_count: Int, name: Str = "Quiz") -> Bool {
   versions = List.filled_by(version_count, version => {
-    questions = List.filled_by(
-      question_count,
-      _ => json.object().put("correct", bubbles.to_letters(u32(version + 1))).finish(),
-    )
+    questions = List.filled_by(question_count, at => {
+      answer = if at == 0 { version % options } else { version / options }
+      json.object().put("correct", bubbles.to_letters(u32(1) << answer)).finish()
+    })
+
     "\{\"name\":\"v{version}\",\"questions\":[{questions.join(",")}]}"
   })
 
@@ -58,7 +59,7 @@ fn is_accepted(options: Int, version_count: Int, question_count: Int, name: Str 
 test "an exam has 2 to 26 options, 2 to 26 versions, 1 to 500 questions and a short name" {
   expect is_accepted(2, 2, 1) and is_accepted(26, 26, 1) and is_accepted(2, 2, 500)
   expect not is_accepted(each(1, 27), 2, 1)
-  expect not is_accepted(26, each(1, 27), 1)
+  expect not is_accepted(26, each(1, 27), 2)
   expect not is_accepted(2, 2, each(0, 501))
   expect is_accepted(2, 2, 1, "n".repeat(200)) and not is_accepted(2, 2, 1, "n".repeat(201))
 }
