@@ -11,7 +11,7 @@ sheet on which versions tie, or that can't be read, is held for review.
 
 It listens on 127.0.0.1:8080 and keeps its data in data/. Set `HOST`, `PORT` or `DATA` to change
 those, and `HOSTS` to the names that it's reached by. Anyone who can reach it can sign up and start
-a course of their own.
+a course of their own. It needs to be allowed at least 4,096 open files (`ulimit -Hn`).
 
 In another shell, this grades two sheets:
 

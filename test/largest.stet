@@ -1,14 +1,12 @@
 // Runs the largest exam, the largest batches and the most sheets through the built server, and
 // checks that they outlast a kill.
-//
-// It starts in an empty folder, with the program's path in PROGRAM and its address in URL.
 import csv
 import exec
-import json { Json }
+import json
 import multipart
-import settings
 import unix
 import web
+import ./built { Created, new_teacher, send, start }
 
 const options = 26
 const version_count = 26
@@ -17,8 +15,6 @@ const batch_size = 999
 const sheet_count = 10_000
 const max_body = 16 << 20
 
-data Joined is Json { token: Text }
-data Created is Json { id: Text }
 data Row is csv.Csv { student: Text, version: Text, total: Text }
 
 // No two versions have the same answer to a question.
@@ -68,27 +64,9 @@ fn form_with(file: Str) -> multipart.EncodedForm {
   multipart.encode([:field("exam", "Final"), :file("sheet", "scan.txt", "text/plain", file)])
 }
 
-fn send(api: web.Client, course: Str, form: multipart.EncodedForm) -> Int {
-  call = web.Request { method: "POST", body: :bytes(form.content_type, form.body), timeout: 120s }
-  :response(reply) = api.send("/courses/{course}/batches", call) else panic("there was no reply")
-  reply.status
-}
-
-// Starts the server, and waits until it says that it's ready.
-fn start() -> exec.Child {
-  program = settings.program("PROGRAM") else panic("PROGRAM isn't set")
-  how = exec.Start { output: :pipe, error: :inherit, overrides: exec.any_environment() }
-  :started(server) = exec.start(program, how) else panic("the server didn't start")
-  if Exec.stream(server, :output)?.next() is none { panic("the server didn't start") }
-  server
-}
-
 fn main() {
-  url = settings.url("URL") else panic("URL isn't set")
-  var api = web.Client { site: web.site(url), timeout: 120s }, server = start()
-  token = api.post_json<Joined>("/join", `{"name":"ann","password":"a long password"}`).token
-  api.auth = web.bearer_from_secret(copy token, url)
-  course = api.post_json<Created>("/courses", `{"name":"Biology"}`).id
+  var server = start()
+  (api, course) = new_teacher("ann")
   exam = api.post_json<Created>("/courses/{course}/exams", exam_json()).id
 
   for first in 0..sheet_count by batch_size {
