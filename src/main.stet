@@ -3,12 +3,14 @@
 import cores
 import settings
 import system
+import server/attachments
 import server/auth
 import server/config
 import server/http
 import server/members
 import server/private_rows
 import server/saved_state
+import server/slots
 import ./access
 import ./accounts
 import ./batches
@@ -27,6 +29,9 @@ claim never uses private_rows.Private.read_for_index except [state.ExamIndexes.a
 
 // This is the one way that anyone but a teacher gets an exam with its keys.
 claim never uses access.Uploader.exam_named except [batches.submit]
+
+// Files that are stored together all stay open until they're saved, so they have to wait for room.
+claim before attachments.create_many(_) inside slots.run_when_free_by_size { true }
 
 fn add_routes(edit router: http.Router<Text>) {
   accounts.add_routes(edit router)
