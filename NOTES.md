@@ -42,6 +42,8 @@
   ids have at most 200 bytes.
 - A batch is saved whole or not at all. It's refused if it has no files, over 999 files or 16 MiB, a
   file name over 255 bytes, or any text field but `exam`, since that may be a sheet without a name.
+- Large batches that arrive together take turns to be saved. One that has waited a minute gets 503,
+  and can be sent again.
 - A file with the same name and contents as one that the exam has is the same sheet. Its receipt
   says `is_repeat`, and nothing changes.
 - Two different files for one student are both kept and assessed, and the spreadsheet notes that.

@@ -7,6 +7,7 @@ import server/attachments
 import server/http { Request, SignedIn }
 import server/private_rows { Private }
 import server/rules
+import server/slots
 import server/verbs { Verbs }
 import ./access { Uploader }
 import ./exam { Exam }
@@ -14,6 +15,14 @@ import ./outcome { Outcome, Status }
 import ./state { Sheet, State, database, sheet_id }
 
 const max_file_name_bytes = 255
+
+// How many file descriptors the batches that are being saved may hold. It leaves a thousand of the
+// 4,096 that README.md asks for, and one sender's share leaves room for other people's batches.
+const max_descriptors = 3_000
+const max_descriptors_per_sender = 2_100
+
+// The store holds two for each file until it's saved, and a few for the batch itself.
+fn descriptors_for(file_count: Size) -> Size { 2 * file_count + 10 }
 
 pub fn add_routes(edit router: http.Router<Text>) {
   // A scanner's key is a team key, whose team is its course. No other route accepts one.
@@ -58,11 +67,20 @@ fn submit(caller: SignedIn<Text>, request: Request, course: Str, body: http.Body
 
   contents = form.files.map(file => file.content[..])
   (by, folder) = (rules.caller(caller), database.upload_folder())
-  attachments.create_many(by, teacher, folder, contents, database, (state, tx, files) => {
-    // The caller may have lost access since the read.
-    uploader = access.uploader(state, tx.members, caller, course)
-    save(edit state, uploader, batch, files, tx.now)
-  })
+  receipt = slots.run_when_free_by_size(
+    "descriptors",
+    descriptors_for(contents.size),
+    max_descriptors,
+    60s,
+    max_per_tenant: max_descriptors_per_sender,
+    () => attachments.create_many(by, teacher, folder, contents, database, (state, tx, files) => {
+      // The caller may have lost access since the read.
+      uploader = access.uploader(state, tx.members, caller, course)
+      save(edit state, uploader, batch, files, tx.now)
+    }),
+  )
+
+  receipt else fail error.unavailable("too many batches are waiting to be saved", code: "busy")
 }
 
 // `files` has the stored file of each of the batch's uploads.

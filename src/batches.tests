@@ -158,3 +158,28 @@ test "a batch that races its sender's removal is saved whole, or refused and not
     expect status is 200 | 404 or (is_scanner and status == 401)
   })
 }
+
+test "a batch that waits too long for its turn is refused, and can be sent again" {
+  set_time_limit(2m)
+  with_quiz((ann, course, quiz) => {
+    // These are too large for one sender to save at the same time.
+    batches: List<List<(Text, Text)>> =
+      List.filled_by(2, batch => List.filled_by(600, i => ("{batch}-{i}", "")))
+
+    // The first upload makes the folder that's stalled.
+    expect upload(ann, course, [sheet("s1", perfect)]).status() == 200
+    patient = ann.with_timeout(5m)
+    scenarios.set_disk_fault(:stalled("data/blobs"))
+    replies = tasks.map_index(2, i => {
+      scenarios.wait(1s * i)
+      reply = upload(patient, course, batches[i])
+      scenarios.set_disk_fault(:ok)
+      reply
+    })
+
+    expect replies[1].status() == 503 and replies[1].text_at("error") == "busy"
+    expect replies[0].status() == 200
+    expect upload(ann, course, batches[1]).body.count(`"is_repeat":false`) == 600
+    expect ann.get("{quiz}/grades.csv").body.count("unreadable") == 1_200
+  })
+}
