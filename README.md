@@ -124,7 +124,9 @@ These are only checked at run time, on every change: only a course's uploaders a
 sheet's id comes from the file that's stored with it, and the limits on courses, exams, assistants
 and sheets.
 
-**Keys and grades are hidden.** It's proved that:
+**Only the teacher is shown keys and grades.** But by sending made-up sheets, an assistant can work
+out most of the keys, and any uploader can confirm a guess at a student's marks (see NOTES.md). It's
+proved that:
 
 - The check for a teacher passes just the course's teacher, and the check for an uploader passes just
   them, their assistants and the course's scanner keys. Apart from the store's rules and its index
@@ -140,5 +142,5 @@ assistant, a scanner and outsiders, on servers whose keys or grades differ. Noth
 a reply takes.
 
 **Also only tested:** reading an exam from JSON, the limits on a request, what the teacher is shown
-in the lists and the spreadsheet (against a plain list of sheets), and that batches survive crashes,
-races and retries.
+in the lists and the spreadsheet (against a plain list of sheets), that batches survive crashes,
+races and retries, and that many at once don't use up the server's open files.
