@@ -2,31 +2,11 @@
 
 ## Open questions about the spec
 
-- **What happens to a tied sheet after review?** The spec says that it isn't graded against either
-  key, and that it's held for review, but not how a review ends. The service never breaks a tie
-  itself. The teacher may name the version of a tied sheet, and it's then graded and shown as
-  `settled`, never as `graded`. If a tie must stay ungraded for good, remove that route.
-- **What does "agree with most" count?** Here it's the filled bubbles that a key has as correct.
-  Points and empty bubbles don't count, so a blank sheet ties. A lead of one bubble is enough, so a
-  weak student can be given the wrong version, with no warning, and the teacher can't overrule that.
-  On 20 questions and four versions, it happens to about 2% of students who get 60% right, and 22%
-  of those who get 40%. Holding close calls for review would help, but the spec only holds ties.
-- **How is partial credit worked out?** The spec only gives its bounds. Here each wrong mark cancels
-  a right one, and what's left earns its share of the points, rounded down to a hundredth. So
-  marking all four options earns two thirds of a question that has three correct ones.
 - **How far are uploaders trusted?** An assistant's receipt says whether each sheet tied, so about
-  2,000 made-up sheets reveal nearly all of four 50-question keys, even before the exam is sat. An
-  assistant or a scanner can also test 999 guesses at a student's file in one batch, by `is_repeat`.
-  The teacher sees each made-up sheet, but not who sent it, and once an exam is full a guess leaves
-  none. If that's too much trust, leave those two fields out of their receipts.
+  2,000 made-up sheets reveal nearly all of four 50-question keys, even before the exam is sat.
 - **Who may sign up?** Anyone, and one account may save about 8 GB of exams, which are all kept in
   memory. Once that's full, every teacher's batches get 507. If strangers can reach the server,
   sign-up should be by invitation, since a smaller quota would only make them use more accounts.
-- **Are two identical files two sheets?** Not if their names are the same too, so that a batch can
-  be sent again. If a scanner gives every file one name, two jams that each leave an empty file are
-  held as one sheet.
-- **Can a student's id look like a date?** A spreadsheet may turn one such as `MAR12` into a date.
-  Writing that column as `:codes` would stop it, but Excel would then show `s1024` as `'s1024`.
 
 ## What must always hold
 
@@ -55,8 +35,6 @@
   file name over 255 bytes, or any text field but `exam`, since that may be a sheet without a name.
 - Large batches that arrive together take turns to be saved. One that has waited a minute gets 503,
   and can be sent again.
-- A file with the same name and contents as one that the exam has is the same sheet. Its receipt
-  says `is_repeat`, and nothing changes.
 - Two different files for one student are both kept and assessed, and the spreadsheet notes that.
 - A teacher can settle a tied sheet as any version, and change that later. An unreadable sheet
   stays in the review list until they delete it.

@@ -52,9 +52,9 @@ A sheet file's first line is `student:` and an id. Then it has a row for each qu
 for each filled bubble and a `0` for each empty one, from option A on. Blank lines, and spaces or
 commas between cells, are ignored.
 
-A sheet's version is the key that has the most of its filled bubbles as correct. On each question, a
-wrong mark cancels a right one, and each right mark that's left earns an equal share of the points,
-rounded down to a hundredth. A sheet's `status` is one of:
+A sheet's version is the key that has the most of its filled bubbles as correct, and a lead of one
+is enough. On each question, a wrong mark cancels a right one, and each right mark that's left earns
+an equal share of the points, rounded down to a hundredth. A sheet's `status` is one of:
 
 | Status | Meaning |
 |-|-|
@@ -85,6 +85,15 @@ These are under `/courses/:course`, and are for its teacher unless they say othe
 | `GET /exams/:exam/grades.csv` | Downloads the grades |
 | `GET /assistants`; `PUT`, `DELETE /assistants/:member` | Lists, adds or removes assistants, by id |
 | `GET`, `POST /scanner-keys`; `DELETE /scanner-keys/:id` | Lists, makes or revokes keys. A key is shown only once |
+
+## Limits
+
+- A weak student's sheet can be detected as the wrong version. There's no warning, and the teacher
+  can only settle a tie.
+- Two files with the same name and contents are one sheet. The second changes nothing, and its
+  receipt says `is_repeat`. So have a scanner give each file its own name.
+- An assistant or a scanner can confirm an exact guess at a student's file, by `is_repeat`.
+- A spreadsheet program may read a student's id such as `MAR12` as a date.
 
 ## What's proved, and what isn't
 
@@ -125,8 +134,7 @@ sheet's id comes from the file that's stored with it, and the limits on courses,
 and sheets.
 
 **Only the teacher is shown keys and grades.** But by sending made-up sheets, an assistant can work
-out most of the keys, and any uploader can confirm a guess at a student's marks (see NOTES.md). It's
-proved that:
+out most of the keys (see NOTES.md). It's proved that:
 
 - The check for a teacher passes just the course's teacher, and the check for an uploader passes just
   them, their assistants and the course's scanner keys. Apart from the store's rules and its index
