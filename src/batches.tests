@@ -1,8 +1,8 @@
 import tasks
 import server/scenarios { anonymous, power_loss, start }
 import ./helpers {
-  quiz_json, new_assistant, new_scanner, partial, perfect, send_form, sheet, tied, upload,
-  with_quiz,
+  add_course, add_short_quiz, quiz_json, new_assistant, new_scanner, partial, perfect, send_form,
+  sheet, sign_up, tied, upload, with_quiz, with_server,
 }
 
 with scenarios
@@ -15,6 +15,39 @@ test "each file of a batch is graded or held, even an empty one" {
     expect statuses == ["graded", "ambiguous", "unreadable", "unreadable"]
     expect reply.text_at("sheets.2.problem").starts_with("line 2:")
     expect reply.text_at("sheets.3.file_name") == "empty.txt"
+  })
+}
+
+test "only the teacher's receipts have a status, even for a sheet that's been settled" {
+  with_server(() => {
+    ann = sign_up("ann")
+    course = add_course(ann)
+    quiz = add_short_quiz(ann, course, red: ["A", "B"], blue: ["B", "C"])
+    (tom, scanner) = (new_assistant(ann, course, "tom").0, new_scanner(ann, course).0)
+    files = [sheet("al", "1000\n0100\n"), sheet("bo", "1000\n0010\n"), sheet("cy", "1000\n")]
+
+    toms = upload(tom, course, files)
+    expect toms.status() == 200 and toms.int_at("sheets.size") == 3
+    expect [0, 1, 2].map(i => toms.text_at("sheets.{i}.file_name"))
+      == ["al.txt", "bo.txt", "cy.txt"]
+    expect not toms.body.contains("status") and toms.body.count(`"is_repeat":false`) == 3
+    expect toms.body.count("problem") == 1
+    expect toms.text_at("sheets.2.problem") == "there are fewer rows than questions"
+
+    anns = upload(ann, course, files)
+    expect anns.body.count(`"is_repeat":true`) == 3
+    expect [0, 1, 2].map(i => anns.text_at("sheets.{i}.status"))
+      == ["graded", "ambiguous", "unreadable"]
+    grades = ann.get("{quiz}/grades.csv").body
+    expect grades.contains("al,graded,red,2.00,2.00,al.txt,")
+    expect grades.contains("bo,ambiguous,,,2.00,bo.txt,tie between red and blue")
+
+    settled = ann.put("{quiz}/sheets/{anns.text_at("sheets.1.id")}/version", `{"version":"blue"}`)
+    expect settled.json_at("total") == "1.00"
+    again = upload(tom, course, files)
+    expect again.status() == 200 and not again.body.contains("status")
+    expect upload(scanner, course, files).body == again.body
+    expect upload(ann, course, files).text_at("sheets.1.status") == "settled"
   })
 }
 

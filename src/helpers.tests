@@ -57,6 +57,18 @@ pub fn add_quiz(teacher: TestClient, course: Str, name: Str = "Quiz") -> Text {
   "{course}/exams/{teacher.post("{course}/exams", quiz_json(name)).text_at("id")}"
 }
 
+// Saves a quiz that has just two versions, of two questions that are worth 1 each. `red` and `blue`
+// are their correct letters. Returns its path.
+pub fn add_short_quiz(teacher: TestClient, course: Str, red: [Str; 2], blue: [Str; 2]) -> Text {
+  versions = [("red", red), ("blue", blue)].map(((name, key)) => {
+    questions = key.map(correct => json.object().put("correct", correct).finish())
+    "\{\"name\":\"{name}\",\"questions\":[{questions.join(",")}]}"
+  })
+
+  exam = "\{\"name\":\"Quiz\",\"options\":4,\"versions\":[{versions.join(",")}]}"
+  "{course}/exams/{teacher.post("{course}/exams", exam).text_at("id")}"
+}
+
 // A sheet of the quiz that's red's, and earns all 4 points.
 pub const perfect = "1000\n0100\n0011\n"
 

@@ -6,8 +6,8 @@
 import json
 import server/scenarios { Reply, TestClient, anonymous }
 import ./helpers {
-  add_course, add_quiz, new_assistant, new_scanner, partial, perfect, quiz_json, sheet, sign_up,
-  tied, upload, with_server,
+  add_course, add_quiz, add_short_quiz, new_assistant, new_scanner, partial, perfect, quiz_json,
+  sheet, sign_up, tied, upload, with_server,
 }
 
 with scenarios
@@ -229,4 +229,26 @@ test "the teacher can tell the worlds apart" {
     route = "GET /courses/:course/exams/:exam_id{ending}"
     expect usual.filter(seen => seen.route == route) != other.filter(seen => seen.route == route)
   }
+}
+
+// What an assistant is sent for the eight sheets that have one bubble filled.
+fn reply_to_single_bubbles(red: [Str; 2], blue: [Str; 2]) -> Text {
+  rows = ["1000", "0100", "0010", "0001"]
+  files = rows.flat_map(row => [sheet("1-{row}", "{row}\n0000"), sheet("2-{row}", "0000\n{row}")])
+  var seen = ""
+  with_server(() => {
+    ann = sign_up("ann")
+    course = add_course(ann)
+    _ = add_short_quiz(ann, course, red, blue)
+    reply = upload(new_assistant(ann, course, "tom").0, course, files)
+    expect reply.int_at("sheets.size") == 8 and not reply.body.contains("problem")
+    seen = text_of(reply)
+  })
+
+  seen
+}
+
+test "an assistant can't find the correct bubbles by filling one at a time" {
+  expect reply_to_single_bubbles(red: ["A", "B"], blue: ["B", "C"])
+    == reply_to_single_bubbles(red: ["C", "D"], blue: ["D", "A"])
 }
