@@ -5,8 +5,9 @@ import multipart
 import server/attachments
 import server/http { SignedIn }
 import server/members { Members }
-import ./access { Uploader }
-import ./batches { Receipt }
+import server/private_rows
+import ./access
+import ./batches
 import ./exam { Exam }
 import ./exam_form
 import ./state { State }
@@ -64,35 +65,43 @@ spec fn have_same_ids(a: State, b: State) -> Bool {
   every key: (Text, Text, Text) { (a.sheets.row(key) is none) == (b.sheets.row(key) is none) }
 }
 
-// This assesses and saves the same files in two states, as `batches.submit` does, against exams
-// that have other keys. A scanner gets the same receipts from both, and so does anyone else, apart
-// from each sheet's status.
+spec fn holds(state: State, course: Str, exam_id: Str, exam: Exam) -> Bool {
+  state.exams.row((course, exam_id)) is some(stored)
+    and stored.read(private_rows.read_as(course)) == exam
+}
+
+// This checks an uploader, and assesses and saves their files, as `batches.submit` does. It does so
+// in two states, whose exams have other keys and whose sheets have other grades. Anyone but the
+// course's teacher gets the same receipts from both.
 pub fn a_receipt_hides_keys_and_grades(
   edit a: State,
   edit b: State,
   exam_a: Exam,
   exam_b: Exam,
-  uploader: Uploader,
+  everyone: Members,
+  caller: SignedIn<Text>,
+  course: Str,
   exam_id: Str,
   files: [multipart.UploadedFile],
   stored: [attachments.File],
   now: Moment,
 ) -> ProofOnly<Bool> {
+  proved require identical(a.courses, b.courses), not a.is_teacher(caller.id, course)
   proved require look_alike(exam_a, exam_b), have_same_ids(a, b), stored.size == files.size
-  proved require uploader.has_exam(a, exam_id, exam_a), uploader.has_exam(b, exam_id, exam_b)
+  proved require holds(a, course, exam_id, exam_a), holds(b, course, exam_id, exam_b)
   claim succeeds and result
 
+  // `an_upload_is_refused_alike` covers those who are refused.
+  in_a = access.uploader(a, everyone, caller, course) catch _ { return proof_only(true) }
+  in_b = access.uploader(b, everyone, caller, course)
   batch_a = batches.assess_all(exam_id, exam_a, files)
   batch_b = batches.assess_all(exam_id, exam_b, files)
   prove every i in 0..files.size { batch_a.uploads[i].id == batch_b.uploads[i].id }
 
-  first = batches.save(edit a, uploader, batch_a, stored, now)
-  second = batches.save(edit b, uploader, batch_b, stored, now)
-  spec agree = first.sheets.size == second.sheets.size and every i, receipt in first.sheets {
-    spec other = second.sheets[i]
-    Receipt { ..receipt, status: other.status } == other
-      and if uploader.is_scanner { receipt == other }
-  }
+  first = batches.save(edit a, in_a, batch_a, stored, now)
+  second = batches.save(edit b, in_b, batch_b, stored, now)
+  spec agree = first.sheets.size == second.sheets.size
+    and every i, receipt in first.sheets { receipt == second.sheets[i] }
 
   proof_only(first.exam_id == second.exam_id and agree)
 }

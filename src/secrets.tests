@@ -183,26 +183,13 @@ fn seen_by(role: Role, world: World) -> List<Seen> {
 
 const batch_route = "POST /courses/:course/batches"
 
-// An assistant is trusted with whether each file that they send ties, and with nothing else.
-fn Seen.as_compared_for(self, role: Role) -> Seen {
-  if role != :assistant or @route != batch_route { return self }
-  var reply = copy @reply
-  for status in ["graded", "ambiguous", "settled"] {
-    reply = reply.replace("\"status\":\"{status}\"", "")
-  }
-
-  Seen { ..self, reply }
-}
-
 test "nobody but the teacher is sent anything that depends on the keys or the grades" {
   role = each(Role.all.filter(role => role != :teacher))
   usual = seen_by(role, usual_world())
   for world in [world_with_other_keys(), world_with_other_grades()] {
     other = seen_by(role, world)
     expect other.size == usual.size
-    for i, seen in usual {
-      expect other[i].as_compared_for(role) == seen.as_compared_for(role)
-    }
+    for i, seen in usual { expect other[i] == seen }
   }
 
   // A server that took no batches would pass too.
