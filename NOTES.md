@@ -2,8 +2,6 @@
 
 ## Open questions about the spec
 
-- **How far are uploaders trusted?** An assistant's receipt says whether each sheet tied, so about
-  2,000 made-up sheets reveal nearly all of four 50-question keys, even before the exam is sat.
 - **Who may sign up?** Anyone, and one account may save about 8 GB of exams, which are all kept in
   memory. Once that's full, every teacher's batches get 507. If strangers can reach the server,
   sign-up should be by invitation, since a smaller quota would only make them use more accounts.
@@ -21,6 +19,8 @@
 6. Only a course's teacher is shown its answer keys and grades, and only the teacher, their
    assistants and their scanner can add sheets.
 7. A saved sheet's file, student and marks never change, and only the teacher can settle it.
+8. Nothing that an assistant or a scanner is sent depends on an exam's correct answers, or on any
+   sheet's version, tie or grade.
 
 ## Other rules
 
@@ -38,8 +38,6 @@
 - Two different files for one student are both kept and assessed, and the spreadsheet notes that.
 - A teacher can settle a tied sheet as any version, and change that later. An unreadable sheet
   stays in the review list until they delete it.
-- A receipt never has a version or a score. A scanner's has no status either, since which sheets tie
-  says something about the keys. Assistants are trusted with the status.
 - In the spreadsheet, a cell that would be run as a formula or lose its zeros has a `'` before it.
 - Someone outside a course gets 404 from its routes, and an assistant gets 403 from the teacher's. A
   request that's malformed or has a wrong password may be refused for that first.

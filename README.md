@@ -63,6 +63,10 @@ an equal share of the points, rounded down to a hundredth. A sheet's `status` is
 | `unreadable` | Held for review, with the file's `problem` |
 | `settled` | It was ambiguous, and the teacher has named its version |
 
+A batch gets a receipt for each file, in order. That has the sheet's `id`, its `file_name`,
+`is_repeat`, and a `problem` if the file can't be read. Only the teacher's receipts have a `status`,
+since which sheets tie would give away the keys.
+
 ## Routes
 
 Send the token from `POST /join` or `POST /login` as a bearer token, until `POST /logout`. Both also
@@ -133,16 +137,15 @@ These are only checked at run time, on every change: only a course's uploaders a
 sheet's id comes from the file that's stored with it, and the limits on courses, exams, assistants
 and sheets.
 
-**Only the teacher is shown keys and grades.** But by sending made-up sheets, an assistant can work
-out most of the keys (see NOTES.md). It's proved that:
+**Only the teacher is shown keys and grades.** It's proved that:
 
 - The check for a teacher passes just the course's teacher, and the check for an uploader passes just
   them, their assistants and the course's scanner keys. Apart from the store's rules and its index
   of names, nothing can look inside an exam or a sheet without passing one of them.
 - Neither check's refusal depends on any exam or sheet, and an exam's entry in the list doesn't
-  depend on its keys.
-- A scanner's receipts don't depend on the keys or on any grade, and an assistant's do only in their
-  `status`. Both do show which files were sent before.
+  depend on its correct answers.
+- Nobody's receipts but the teacher's depend on the correct answers, or on any sheet's version, tie
+  or grade. They do show which files were sent before.
 
 Those proofs stop short of the handlers. That each one makes the right check of its real caller, and
 sends nothing more, is only tested: every route but those for signing in and out is tried as an

@@ -47,7 +47,7 @@ pub fn Teacher.sheet(self, state: State, exam_id: Str, id: Str) -> Sheet {
 }
 
 // Someone who may add sheets to a course. The files count against `teacher`'s quota.
-pub check Uploader { reader: Reader, pub readonly is_scanner: Bool, pub teacher: Text }
+pub check Uploader { reader: Reader, pub readonly is_teacher: Bool, pub teacher: Text }
 
 pub fn uploader(state: State, everyone: Members, caller: SignedIn<Text>, course: Str) -> Uploader {
   claim succeeds
@@ -57,18 +57,17 @@ pub fn uploader(state: State, everyone: Members, caller: SignedIn<Text>, course:
         or api_keys.team_of(everyone, caller) == course))
   claim if succeeds { result.reader.owner == course }
   claim if succeeds {
-    result.is_scanner == (api_keys.team_of(everyone, caller) == course)
+    result.is_teacher == (state.courses.row(course)?.teacher == caller.id)
   }
 
   found = error.found(state.courses.get(course))
+  is_teacher = state.is_teacher(caller.id, course)
   is_scanner = api_keys.team_of(everyone, caller) == course
-  if not (is_scanner
-      or state.is_teacher(caller.id, course)
-      or state.is_assistant(caller.id, course)) {
+  if not (is_teacher or is_scanner or state.is_assistant(caller.id, course)) {
     fail error.not_found()
   }
 
-  Uploader { reader: private_rows.read_as(course), is_scanner, teacher: found.teacher }
+  Uploader { reader: private_rows.read_as(course), is_teacher, teacher: found.teacher }
 }
 
 pub fn Uploader.course(self) -> Str { @reader.owner }
@@ -90,10 +89,10 @@ pub fn Uploader.has_exam(self, state: State, id: Str, exam: Exam) -> Bool {
   state.exams.get((@reader.owner, id)) is some(stored) and stored.read(@reader) == exam
 }
 
-// A scanner isn't told. Otherwise anyone who copied its key from the station could work out the
-// answers, by seeing which made-up sheets tie.
+// Only the teacher is told. Anyone else could work out the answers, by seeing which made-up sheets
+// tie.
 pub fn Uploader.status(self, stored: Private<Sheet>) -> Status? {
-  if @is_scanner { none } else { open(@reader, stored).outcome.status() }
+  if @is_teacher { open(@reader, stored).outcome.status() } else { none }
 }
 
 pub fn no_such_exam() -> error.Error {

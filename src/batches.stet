@@ -39,7 +39,7 @@ pub type Batch { exam_id: Text, exam: Exam, pub readonly uploads: List<Upload> }
     upload.outcome.is_right_for(@exam) and upload.outcome is not :settled(_, _)
   }
 
-// It has no version or score, since only the teacher may see those.
+// It has no version or score, and only the teacher's has a status.
 pub data Receipt is Json {
   id: Text,
   file_name: Text,
@@ -106,7 +106,7 @@ pub fn save(
           and receipt.problem == upload.outcome.problem()
           and receipt.is_repeat
             == was_sent_before(old state, uploader.course(), batch.exam_id, batch.uploads, i)
-          and (receipt.status is none) == uploader.is_scanner
+          and (receipt.status is not none) == uploader.is_teacher
       }
   }
 

@@ -23,7 +23,8 @@ test "an assistant can find the exam and upload to it, until they're removed" {
     expect ann.get("{course}/assistants").int_at("assistants.size") == 1
     expect tom.get("/courses").text_at("courses.0.role") == "assistant"
     expect tom.get("{course}/exams").text_at("exams.0.name") == "Quiz"
-    expect upload(tom, course, [sheet("s1", perfect)]).text_at("sheets.0.status") == "graded"
+    uploaded = add_sheet(tom, course, sheet("s1", perfect))
+    expect ann.get("{quiz}/sheets/{uploaded}").text_at("status") == "graded"
 
     expect ann.delete(place).status() == 204 and ann.delete(place).status() == 404
     expect upload(tom, course, [sheet("s2", perfect)]).status() == 404
