@@ -1,0 +1,68 @@
+import json
+import server/scenarios { Reply, anonymous, as_user, start }
+import ./helpers { new_scanner, perfect, sheet, upload, with_quiz }
+
+with scenarios
+
+// In a scene, this removes the variable.
+const no_code = "JOIN_CODE="
+
+fn join_as(name: Str, code: Str?) -> Reply {
+  var body = json.object().put("name", name).put("password", "{name} password")
+  if code is some(text) { body = body.put("code", text) }
+  anonymous().post("/join", body.finish())
+}
+
+fn can_log_in(name: Str) -> Bool {
+  anonymous().post("/login", "name={name}&password={name}+password", :form).status() == 200
+}
+
+fn is_bad_code(reply: Reply) -> Bool {
+  reply.status() == 403 and reply.text_at("error") == "bad_code"
+}
+
+test "without the join code nobody gets an account, or learns that a name is taken" {
+  with_quiz((_, _, _) => {
+    start(["JOIN_CODE=staff room 2027"])
+    for code in [none, some(""), some("Staff room 2027"), some("staff room 20271")] {
+      refusal = join_as("dee", code)
+      expect is_bad_code(refusal) and not can_log_in("dee")
+      taken = join_as("ann", code)
+      expect is_bad_code(taken) and taken.body == refusal.body
+    }
+  })
+}
+
+test "the join code is needed to sign up and for nothing else, however it changes" {
+  with_quiz((ann, course, _) => {
+    (scanner, _) = new_scanner(ann, course)
+
+    start(["JOIN_CODE=staff room 2027"])
+    joined = join_as("dee", "staff room 2027")
+    expect joined.status() == 200
+    dee = as_user("dee").with_login(joined)
+    expect join_as("ann", "staff room 2027").status() == 409
+
+    for setting in ["JOIN_CODE=staff room 2027", "JOIN_CODE=twelve bytes", no_code] {
+      start([setting])
+      for member in [ann, dee] {
+        expect member.get("/courses").status() == 200 and can_log_in(member.name)
+      }
+
+      expect upload(scanner, course, [sheet("s1", perfect)]).status() == 200
+    }
+  })
+}
+
+test "only the code that the server was last started with counts" {
+  with_quiz((_, _, _) => {
+    start(["JOIN_CODE=staff room 2027"])
+    start(["JOIN_CODE=twelve bytes"])
+    expect is_bad_code(join_as("eve", "staff room 2027"))
+    expect join_as("eve", "twelve bytes").status() == 200
+
+    start([no_code])
+    expect join_as("fay", none).status() == 200
+    expect join_as("gil", "twelve bytes").status() == 200
+  })
+}
