@@ -1,6 +1,6 @@
 import json
 import server/scenarios { Reply, anonymous, as_user, start }
-import ./helpers { new_scanner, perfect, sheet, upload, with_quiz }
+import ./helpers { new_scanner, perfect, sheet, upload, with_quiz, with_server }
 
 with scenarios
 
@@ -64,5 +64,34 @@ test "only the code that the server was last started with counts" {
     start([no_code])
     expect join_as("fay", none).status() == 200
     expect join_as("gil", "twelve bytes").status() == 200
+  })
+}
+
+// No environment variable can hold a NUL.
+type Code = Text where it.size >= 12 and not it.bytes.has(0)
+
+test "whatever the join code is, just that text gets an account" (code: Code, other: Code) {
+  near_misses: List<Text> = [
+    other,
+    code.first_bytes(code.size - 1),
+    code.last_bytes(code.size - 1),
+    " {code}",
+    "{code} ",
+    code.upper_ascii(),
+    code.lower_ascii(),
+  ]
+
+  with_server(() => {
+    start(["JOIN_CODE={code}"])
+    for guess in near_misses.filter(text => text != code) {
+      expect is_bad_code(join_as("dee", guess))
+      form = "name=dee&password=dee+password&code={guess.percent_encode()}"
+      expect is_bad_code(anonymous().post("/join", form, :form))
+    }
+
+    // She'd get 409 if any of those had made her account.
+    expect join_as("dee", code).status() == 200
+    form = "name=eve&password=eve+password&code={code.percent_encode()}"
+    expect anonymous().post("/join", form, :form).status() == 200
   })
 }

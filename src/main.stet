@@ -3,6 +3,7 @@
 import cores
 import settings
 import system
+import server/account
 import server/attachments
 import server/auth
 import server/config
@@ -17,6 +18,7 @@ import ./batches
 import ./courses
 import ./exams
 import ./grades
+import ./join_code { JoinCode }
 import ./results
 import ./scanners
 import ./secrets
@@ -32,6 +34,16 @@ claim never uses access.Uploader.exam_named except [batches.submit]
 
 // Files that are stored together all stay open until they're saved, so they have to wait for room.
 claim before attachments.create_many(_) inside slots.run_when_free_by_size { true }
+
+// A request only signs up once it has passed the join code's check, and nothing else adds a member.
+claim before members.sign_up_by_name(request, _) inside accounts.join {
+  JoinCode.check(_, request) returned _
+}
+
+claim never uses account.sign_up_with_rules except [members.sign_up_by_name]
+claim never uses members.add_account except [members.sign_up_by_name]
+claim never uses members.sign_up_with_identity
+claim never uses members.sign_up_as_guest
 
 fn add_routes(edit router: http.Router<Text>) {
   accounts.add_routes(edit router)

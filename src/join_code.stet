@@ -1,0 +1,28 @@
+// The code that keeps sign-up to staff, if whoever runs the server has set one.
+import error
+import sha256
+import server/account
+import server/http { Request }
+
+// It has only the code's hash, so there's no text to end up in a reply or the log.
+pub type JoinCode = open | needed(hash: [u8; 32])
+
+// Fails unless the request may sign up.
+pub fn JoinCode.check(self, request: Request) {
+  claim if self is :open { succeeds }
+  claim if succeeds and self is :needed(expected) {
+    any account.text_if_sent(read_from, field) returned sent {
+      identical(read_from, request)
+        and field == "code"
+        and sent is some(text)
+        and sha256.sha256(text) == expected
+    }
+  }
+
+  :needed(hash) = self else return
+  sent = account.text_if_sent(request, "code")
+  is_right = sent is some(code) and sha256.constant_time_eq(sha256.sha256(code), hash)
+  if not is_right {
+    fail error.forbidden("The join code is missing or wrong.", code: "bad_code")
+  }
+}
