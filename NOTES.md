@@ -2,9 +2,7 @@
 
 ## Open questions about the spec
 
-- **Who may sign up?** Anyone, and one account may save about 8 GB of exams, which are all kept in
-  memory. Once that's full, every teacher's batches get 507. If strangers can reach the server,
-  sign-up should be by invitation, since a smaller quota would only make them use more accounts.
+None.
 
 ## What must always hold
 
@@ -21,6 +19,8 @@
 7. A saved sheet's file, student and marks never change, and only the teacher can settle it.
 8. Nothing that an assistant or a scanner is sent depends on an exam's correct answers, or on any
    sheet's version, tie or grade.
+9. While a join code is set, nobody gets an account without it.
+10. The join code never appears in a reply, the log or the saved data.
 
 ## Other rules
 
@@ -43,4 +43,6 @@
   request that's malformed or has a wrong password may be refused for that first.
 - A teacher can have 200 courses, and 100,000 files or 1 GiB of them. A course can have 200 exams,
   100 assistants and 100 scanner keys, and an exam can have 10,000 sheets.
+- A sign-up without the right join code gets the same reply whether or not its name is taken. One
+  that's malformed may get 400 first. If no code is set, a `code` field is ignored.
 - Courses and accounts can't be deleted.

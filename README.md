@@ -10,10 +10,16 @@ sheet on which versions tie, or that can't be read, is held for review.
     stet build && tmp/main
 
 It listens on 127.0.0.1:8080 and keeps its data in data/. Set `HOST`, `PORT` or `DATA` to change
-those, and `HOSTS` to the names that it's reached by. Anyone who can reach it can sign up and start
-a course of their own. It needs to be allowed at least 4,096 open files (`ulimit -Hn`).
+those, and `HOSTS` to the names that it's reached by. It needs to be allowed at least 4,096 open
+files (`ulimit -Hn`).
 
-In another shell, this grades two sheets:
+**Set `JOIN_CODE` wherever strangers, such as students, can reach the server,** and give it only to
+staff. Without it anyone can sign up, and members are trusted not to fill the server's memory, which
+would stop every teacher's uploads. The code needs at least 12 bytes. If it's shorter or empty, the
+server says so and exits before it opens its data. It's only needed to sign up, so accounts, sessions
+and scanner keys go on working when you set, change or remove it at a restart.
+
+With no code set, this grades two sheets from another shell:
 
 ```sh
 url=http://127.0.0.1:8080
@@ -68,6 +74,9 @@ A batch gets a receipt for each file, in order. That has the sheet's `id`, its `
 since which sheets tie would give away the keys.
 
 ## Routes
+
+`POST /join` takes a `name` and a `password`. If `JOIN_CODE` is set, it also needs exactly that text
+in `code`, or it gets 403 with the error `bad_code`.
 
 Send the token from `POST /join` or `POST /login` as a bearer token, until `POST /logout`. Both also
 return the member's `id`, which an assistant gives to their teacher. `POST /courses` makes the
@@ -151,6 +160,11 @@ Those proofs stop short of the handlers. That each one makes the right check of 
 sends nothing more, is only tested: every route but those for signing in and out is tried as an
 assistant, a scanner and outsiders, on servers whose keys or grades differ. Nothing checks how long
 a reply takes.
+
+**Signing up** is proved to happen only after the request has passed the join code's check. If
+there's a code, that passes only a request whose `code` has the same SHA-256 hash. Reading
+`JOIN_CODE` and handing it to the check are only tested. So are that the right code works, that a
+refusal hides which names are taken, and that the code is never sent, logged or saved.
 
 **Also only tested:** reading an exam from JSON, the limits on a request, what the teacher is shown
 in the lists and the spreadsheet (against a plain list of sheets), that batches survive crashes,

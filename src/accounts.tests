@@ -95,3 +95,28 @@ test "whatever the join code is, just that text gets an account" (code: Code, ot
     expect anonymous().post("/join", form, :form).status() == 200
   })
 }
+
+test "the join code is never sent, logged or saved" {
+  with_server(() => {
+    (code, since) = ("staff-room-2027", scenarios.checkpoint())
+    start(["JOIN_CODE={code}"])
+    replies = [
+      join_as("dee-the-teacher", code),
+      join_as("dee-the-teacher", code),
+      join_as("", code),
+      join_as("eve", none),
+      join_as("eve", "{code}1"),
+      join_as("eve", "{code}\u{0}"),
+      anonymous().post("/join", "\{\"code\":\"{code}\""),
+    ]
+
+    expect replies.map(reply => reply.status()) == [200, 409, 400, 403, 403, 400, 400]
+    expect not replies.any(reply => reply.contains(code))
+
+    scenarios.send_sigterm()
+    expect since.was_logged("/join") and since.places_reached(code).is_empty()
+    expect not since.output().contains(code)
+    expect scenarios.count_writes_containing("dee-the-teacher") > 0
+    expect scenarios.count_writes_containing(code) == 0
+  })
+}

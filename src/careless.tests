@@ -1,5 +1,6 @@
 // The rule on who may add sheets is the one about access that isn't proved, and state.tests can't
 // make a real scanner key. So this runs a server with a route that forgets to check its caller.
+import settings
 import sha256
 import server/attachments
 import server/http { SignedIn }
@@ -13,6 +14,7 @@ import ./accounts
 import ./courses
 import ./exams
 import ./helpers { add_course, add_quiz, new_scanner, sign_up }
+import ./join_code { JoinCode }
 import ./scan { Unreadable }
 import ./scanners
 import ./state { Sheet, database, sheet_id }
@@ -45,7 +47,7 @@ fn add_routes(edit router: http.Router<Text>) {
 }
 
 fn main() {
-  with saved_state.Store = database.open() {
+  with settings.Given = settings.give(JoinCode.open), saved_state.Store = database.open() {
     http.serve(
       "127.0.0.1",
       scenarios.port,

@@ -1,11 +1,29 @@
 // The code that keeps sign-up to staff, if whoever runs the server has set one.
 import error
+import settings
 import sha256
+import system
 import server/account
 import server/http { Request }
 
+const min_bytes = 12
+
 // It has only the code's hash, so there's no text to end up in a reply or the log.
 pub type JoinCode = open | needed(hash: [u8; 32])
+
+pub fn from_settings() -> JoinCode {
+  secret = settings.secret("JOIN_CODE")
+
+  // The secret is none for an empty variable too, and that mustn't leave sign-up open.
+  if secret is none and not Env.names().has("JOIN_CODE") { return :open }
+
+  code = secret?.expose().exact_bytes() else []
+  if code.size < min_bytes {
+    fail settings.invalid("JOIN_CODE", "must have at least {min_bytes} bytes")
+  }
+
+  :needed(sha256.sha256(code))
+}
 
 // Fails unless the request may sign up.
 pub fn JoinCode.check(self, request: Request) {
