@@ -45,4 +45,7 @@ None.
   100 assistants and 100 scanner keys, and an exam can have 10,000 sheets.
 - A sign-up without the right join code gets the same reply whether or not its name is taken. One
   that's malformed may get 400 first. If no code is set, a `code` field is ignored.
+- One address gets 600 missing or wrong join codes, and then one every 6 seconds, which is the rate
+  of its sign-ups. Past that, its sign-ups get 429 whatever their code, so a guesser can hold up
+  staff who share the address. Logging in isn't affected.
 - Courses and accounts can't be deleted.

@@ -164,7 +164,8 @@ a reply takes.
 **Signing up** is proved to happen only after the request has passed the join code's check. If
 there's a code, that passes only a request whose `code` has the same SHA-256 hash. Reading
 `JOIN_CODE` and handing it to the check are only tested. So are that the right code works, that a
-refusal hides which names are taken, and that the code is never sent, logged or saved.
+refusal hides which names are taken, that guesses are slowed down, and that the code is never sent,
+logged or saved.
 
 **Also only tested:** reading an exam from JSON, the limits on a request, what the teacher is shown
 in the lists and the spreadsheet (against a plain list of sheets), that batches survive crashes,

@@ -16,7 +16,7 @@ pub fn add_routes(edit router: http.Router<Text>) {
   })
 }
 
-// server/members limits the rate of these two itself.
+// server/members limits the rate of these two itself, and join_code that of wrong codes.
 fn join(_: Anyone<NoLimit>, request: Request) -> Response {
   // This comes first, or a 409 would tell a stranger which names are taken.
   settings.Given<JoinCode>.get().check(request)

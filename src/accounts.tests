@@ -1,4 +1,5 @@
 import json
+import tasks
 import server/scenarios { Reply, anonymous, as_user, start }
 import ./helpers { new_scanner, perfect, sheet, upload, with_quiz, with_server }
 
@@ -118,5 +119,23 @@ test "the join code is never sent, logged or saved" {
     expect not since.output().contains(code)
     expect scenarios.count_writes_containing("dee-the-teacher") > 0
     expect scenarios.count_writes_containing(code) == 0
+  })
+}
+
+test "an address gets 600 wrong codes, even all at once, and then has to wait" {
+  set_time_limit(2m)
+  with_server(() => {
+    start(["JOIN_CODE=staff room 2027"])
+    expect join_as("dee", "staff room 2027").status() == 200
+
+    replies = tasks.map_index(610, i => join_as("eve", "staff room {i}"))
+    expect replies.count(reply => is_bad_code(reply)) == 600
+    expect replies.count(reply => reply.status() == 429) == 10
+    expect join_as("eve", "staff room 2027").status() == 429
+    expect can_log_in("dee")
+
+    // That earns one more guess, and a right code doesn't use it up.
+    scenarios.wait(6s)
+    for name in ["eve", "fay"] { expect join_as(name, "staff room 2027").status() == 200 }
   })
 }

@@ -5,8 +5,13 @@ import sha256
 import system
 import server/account
 import server/http { Request }
+import server/rate
 
 const min_bytes = 12
+
+// A wrong code doesn't reach server/members' limit on sign-ups from one address, so it has its own
+// at the same rate.
+const wrong_codes = rate.Rate { name: "wrong_join_codes", n: 600, per: 1h, burst: 600 }
 
 // It has only the code's hash, so there's no text to end up in a reply or the log.
 pub type JoinCode = open | needed(hash: [u8; 32])
@@ -39,8 +44,15 @@ pub fn JoinCode.check(self, request: Request) {
 
   :needed(hash) = self else return
   sent = account.text_if_sent(request, "code")
-  is_right = sent is some(code) and sha256.constant_time_eq(sha256.sha256(code), hash)
-  if not is_right {
+
+  // A guess is charged before it's compared, or one that's over the limit could still get in.
+  address = "{request.source()}"
+  charge =
+    rate.try_charge(wrong_codes, address, 1) else fail rate.over_limit_error(wrong_codes, address)
+  if sent is some(code) and sha256.constant_time_eq(sha256.sha256(code), hash) {
+    rate.refund(wrong_codes, take charge)
+  } else {
+    rate.commit(take charge)
     fail error.forbidden("The join code is missing or wrong.", code: "bad_code")
   }
 }
