@@ -14,10 +14,12 @@ those, and `HOSTS` to the names that it's reached by. It needs to be allowed at 
 files (`ulimit -Hn`).
 
 **Set `JOIN_CODE` wherever strangers, such as students, can reach the server,** and give it only to
-staff. Without it anyone can sign up, and members are trusted not to fill the server's memory, which
-would stop every teacher's uploads. The code needs at least 12 bytes. If it's shorter or empty, the
-server says so and exits before it opens its data. It's only needed to sign up, so accounts, sessions
-and scanner keys go on working when you set, change or remove it at a restart.
+staff. Without it anyone can sign up. Members are trusted not to fill the server's memory, which
+would stop every teacher's uploads.
+
+The code needs at least 12 bytes. If it's shorter or empty, the server says so and exits before it
+opens its data. It's only needed to sign up, so accounts, sessions and scanner keys go on working
+when you set, change or remove it at a restart. That includes any that a stranger made earlier.
 
 With no code set, this grades two sheets from another shell:
 
