@@ -35,7 +35,8 @@ claim never uses access.Uploader.exam_named except [batches.submit]
 // Files that are stored together all stay open until they're saved, so they have to wait for room.
 claim before attachments.create_many(_) inside slots.run_when_free_by_size { true }
 
-// A request only signs up once it has passed the join code's check, and nothing else adds a member.
+// A request only signs up once it has passed the join code's check, and server/members' other
+// ways to add a member aren't used.
 claim before members.sign_up_by_name(request, _) inside accounts.join {
   JoinCode.check(_, request) returned _
 }
@@ -44,6 +45,8 @@ claim never uses account.sign_up_with_rules except [members.sign_up_by_name]
 claim never uses members.add_account except [members.sign_up_by_name]
 claim never uses members.sign_up_with_identity
 claim never uses members.sign_up_as_guest
+claim never uses members.add_admin_from_env
+claim never uses members.add_admin_from_env_with
 
 fn add_routes(edit router: http.Router<Text>) {
   accounts.add_routes(edit router)
