@@ -6,10 +6,10 @@ None.
 
 ## What must always hold
 
-1. A sheet is graded against the key that its marks agree with most. If keys tie, it's held as
-   ambiguous, and the service grades it against none of them.
+1. Unless the teacher has settled it, a sheet is graded against the key that its marks agree with
+   most. If keys tie, it's held as ambiguous, and the service grades it against none of them.
 2. A question never earns less than zero or more than its points, and marking every option doesn't
-   earn full credit unless every option is correct.
+   earn full credit unless one of its answers is every option.
 3. Nobody's total is above the exam's maximum.
 4. No sheet goes missing. Every file of an accepted batch is graded or held for review, and is kept
    until the teacher deletes it.
@@ -21,14 +21,26 @@ None.
    sheet's version, tie or grade.
 9. While a join code is set, nobody gets an account without it.
 10. The join code never appears in a reply, the log or the saved data.
+11. Every grade, tie and maximum is just what it would be if the exam had been saved with its
+    current keys from the start, and the teacher had settled the same sheets.
+12. A correction is saved whole or not at all. It never loses a sheet, or changes its file, student,
+    marks or settled version.
+13. A preview or a refused correction changes nothing.
+14. Dropping a question never moves a sheet to another version.
 
 ## Other rules
 
 - An exam has 2 to 26 versions, 2 to 26 options and 1 to 500 questions, each worth 0.01 to 1,000
   points. Every question has the exam's number of options, and at least one that's correct.
-- Versions must have the same number of questions, the same maximum and different names. An exam is
-  refused if one key has all of another's correct bubbles, since that other could never be detected.
-- An exam can't be edited. To correct a key, delete the exam, save it again and upload its sheets.
+- A question has up to three other answers, and no two of its answers have the same letters.
+- Versions must have the same number of questions, the same maximum and different names, and each
+  needs a question that isn't dropped. An exam is refused if a sheet with just one version's
+  `correct` answers wouldn't be detected as that version.
+- Only the teacher can correct an exam's keys. Keys that a new exam would be refused for are refused
+  then too. The exam keeps its id, name and options, and its versions keep their names, order and
+  number of questions.
+- A batch that arrives during a correction isn't refused because of it, and ends up graded by the
+  new keys.
 - An exam's name is unique in its course, and a batch has to spell it exactly. Names and students'
   ids have at most 200 bytes.
 - A batch is saved whole or not at all. It's refused if it has no files, over 999 files or 16 MiB, a
@@ -36,8 +48,9 @@ None.
 - Large batches that arrive together take turns to be saved. One that has waited a minute gets 503,
   and can be sent again.
 - Two different files for one student are both kept and assessed, and the spreadsheet notes that.
-- A teacher can settle a tied sheet as any version, and change that later. An unreadable sheet
-  stays in the review list until they delete it.
+- A teacher can settle any readable sheet as any version, and name another later. It then stays
+  settled through every correction. An unreadable sheet can't be settled, and stays in the review
+  list until they delete it.
 - In the spreadsheet, a cell that would be run as a formula or lose its zeros has a `'` before it.
 - Someone outside a course gets 404 from its routes, and an assistant gets 403 from the teacher's. A
   request that's malformed or has a wrong password may be refused for that first.
