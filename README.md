@@ -69,7 +69,7 @@ an equal share of the points, rounded down to a hundredth. A sheet's `status` is
 | `graded` | One key agreed most, and the sheet was graded against it |
 | `ambiguous` | Held for review, with the versions that are `tied` |
 | `unreadable` | Held for review, with the file's `problem` |
-| `settled` | It was ambiguous, and the teacher has named its version |
+| `settled` | The teacher has named its version |
 
 A batch gets a receipt for each file, in order. That has the sheet's `id`, its `file_name`,
 `is_repeat`, and a `problem` if the file can't be read. Only the teacher's receipts have a `status`,
@@ -96,15 +96,15 @@ These are under `/courses/:course`, and are for its teacher unless they say othe
 | `GET /exams/:exam/review` | The same, for those that are held |
 | `GET`, `DELETE /exams/:exam/sheets/:id` | Shows a sheet's marks and credits, or deletes it |
 | `GET /exams/:exam/sheets/:id/file` | Downloads the file as it was uploaded |
-| `PUT /exams/:exam/sheets/:id/version` | Settles a tied sheet, given `{"version":"red"}` |
+| `PUT /exams/:exam/sheets/:id/version` | Settles any readable sheet, given `{"version":"red"}` |
 | `GET /exams/:exam/grades.csv` | Downloads the grades |
 | `GET /assistants`; `PUT`, `DELETE /assistants/:member` | Lists, adds or removes assistants, by id |
 | `GET`, `POST /scanner-keys`; `DELETE /scanner-keys/:id` | Lists, makes or revokes keys. A key is shown only once |
 
 ## Limits
 
-- A weak student's sheet can be detected as the wrong version. There's no warning, and the teacher
-  can only settle a tie.
+- A weak student's sheet can be detected as the wrong version. There's no warning, but the teacher
+  can settle it as the right one.
 - Two files with the same name and contents are one sheet. The second changes nothing, and its
   receipt says `is_repeat`. So have a scanner give each file its own name.
 - An assistant or a scanner can confirm an exact guess at a student's file, by `is_repeat`.
@@ -129,7 +129,7 @@ the request.
   correct. A wrong mark never raises it, and a right one never lowers it.
 - A total is the sum of the credits. It's never above the exam's maximum, and just a perfect sheet
   earns that.
-- Every tied sheet can be settled, and no other. It keeps its student and marks, and is graded
+- Every readable sheet can be settled, and no other. It keeps its student and marks, and is graded
   against the version that's given. Finding that version by its name is only tested.
 
 **Saving a batch** is proved to give each file a receipt and a row. A new row has that file's own

@@ -78,8 +78,6 @@ fn File.total(self, key: Key) -> Int {
 
 data Saved { id: Text, file: File, settled_as: Key? = none }
 
-fn Saved.can_be_settled(self) -> Bool { not @file.is_torn and @file.best_keys().size > 1 }
-
 // The columns that the lists and the spreadsheet share.
 data Line is csv.Csv { student: Text, status: Text, version: Text, total: Text, file: Text }
 
@@ -193,8 +191,8 @@ test "the server agrees with a plain list of sheets" (first: Files, actions: Act
           edit saved = model[Int(sheet) % model.size]
           choice = json.object().put("version", keys[key].name).finish()
           status = ann.put("{exam}/sheets/{saved.id}/version", choice).status()
-          expect status == if saved.can_be_settled() { 200 } else { 409 }
-          if saved.can_be_settled() { saved.settled_as = keys[key] }
+          expect status == if saved.file.is_torn { 409 } else { 200 }
+          if not saved.file.is_torn { saved.settled_as = keys[key] }
         }
         :delete(sheet) => if not model.is_empty() {
           removed = model.remove(Int(sheet) % model.size)

@@ -7,7 +7,7 @@ import ./scan { Scan, Unreadable }
 // `version` is a position in the exam's versions.
 pub data Grade { version: Size, total: Points }
 
-// A settled sheet is one that was ambiguous until its teacher named its version.
+// A settled sheet is one whose teacher has named its version.
 pub type Outcome =
   | graded(Scan, Grade)
   | ambiguous(Scan, tied: List<Size>)
@@ -36,21 +36,21 @@ pub spec fn Outcome.is_read_from(self, file: [u8], exam: Exam) -> Bool {
   }
 }
 
-// Grades a tied sheet against the version that its teacher names. That needn't be one of those that
-// tie, and they can name another later. Returns none for any other sheet.
+// Grades a sheet against the version that its teacher names, whichever its marks agree with. They
+// can name another later. Returns none if the sheet is unreadable.
 pub fn Outcome.settled_as(take self, exam: Exam, version: Size) -> Outcome? {
   require version < exam.versions.size, @is_right_for(exam)
   claim if result is some(settled) { settled.is_right_for(exam) }
   claim match self {
-    :ambiguous(sheet, _) | :settled(sheet, _) =>
+    :graded(sheet, _) | :ambiguous(sheet, _) | :settled(sheet, _) =>
       result is some(:settled(kept, grade)) and kept == sheet and grade.version == version
-    :graded(_, _) | :unreadable(_) => result is none
+    :unreadable(_) => result is none
   }
 
   match take self {
-    :ambiguous(sheet, _) | :settled(sheet, _) =>
+    :graded(sheet, _) | :ambiguous(sheet, _) | :settled(sheet, _) =>
       :settled(sheet, Grade { version, total: exam.total(version, sheet.marks) })
-    :graded(_, _) | :unreadable(_) => none
+    :unreadable(_) => none
   }
 }
 
@@ -66,10 +66,8 @@ pub fn Outcome.is_right_for(self, exam: Exam) -> Bool {
     }
   }
 
-  // A sheet that has one best key is never held, or given another by its teacher.
-  claim if result and self is :ambiguous(sheet, _) | :settled(sheet, _) {
-    exam.detect(sheet.marks) is :tie(_)
-  }
+  // A sheet that has one best key is never held.
+  claim if result and self is :ambiguous(sheet, _) { exam.detect(sheet.marks) is :tie(_) }
 
   match self {
     :graded(sheet, grade) => sheet.marks.size == exam.question_count
@@ -78,7 +76,6 @@ pub fn Outcome.is_right_for(self, exam: Exam) -> Bool {
     :ambiguous(sheet, tied) =>
       sheet.marks.size == exam.question_count and exam.detect(sheet.marks) == :tie(tied)
     :settled(sheet, grade) => sheet.marks.size == exam.question_count
-      and exam.detect(sheet.marks) is :tie(_)
       and grade.version < exam.versions.size
       and grade.total == exam.total(grade.version, sheet.marks)
     :unreadable(_) => true

@@ -24,6 +24,7 @@ test "an outcome that doesn't follow from the marks isn't right" {
   (clear, tied) =
     (Scan { student: "s1", marks: [1, 2, 12] }, Scan { student: "s1", marks: [1, 8, 0] })
   expect Outcome.graded(clear, Grade { version: 0, total: 4 }).is_right_for(quiz())
+  expect Outcome.settled(clear, Grade { version: 0, total: 4 }).is_right_for(quiz())
 
   wrong: Outcome = each(
     :graded(clear, Grade { version: 0, total: 3 }),
@@ -31,7 +32,7 @@ test "an outcome that doesn't follow from the marks isn't right" {
     :graded(tied, Grade { version: 0, total: 1 }),
     :graded(Scan { student: "s1", marks: [1] }, Grade { version: 0, total: 1 }),
     :ambiguous(clear, [0, 1]),
-    :settled(clear, Grade { version: 0, total: 4 }),
+    :settled(clear, Grade { version: 1, total: 4 }),
     :settled(tied, Grade { version: 0, total: 2 }),
     :settled(tied, Grade { version: 4, total: 0 }),
   )

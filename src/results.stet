@@ -175,10 +175,8 @@ fn settle(
     var sheet = teacher.sheet(state, exam_id, id)
     named = exam.versions.find_where(version => version.name == choice.version)
     at = error.check_field("version", named, "must name one of the exam's versions")
-    sheet.outcome = sheet.outcome.settled_as(exam, at) else fail error.conflict(
-      "Only a sheet on which versions tie can be settled.",
-      code: "not_tied",
-    )
+    sheet.outcome = sheet.outcome.settled_as(exam, at)
+      else fail error.conflict("An unreadable sheet can't be settled.", code: "unreadable")
 
     state.sheets.put((course, exam_id, id), Private(course, sheet))
     http.json_of(200, detail(exam, id, sheet))

@@ -1,3 +1,4 @@
+import json
 import server/scenarios
 import ./helpers { add_quiz, add_sheet, partial, perfect, sheet, tied, upload, with_quiz }
 
@@ -81,9 +82,20 @@ test "a teacher can settle a tied sheet, and correct their choice" {
   })
 }
 
-test "a graded or unreadable sheet can't be settled" {
+test "a sheet that isn't tied can be settled, as its own version or as another" {
   with_quiz((ann, course, quiz) => {
-    id = add_sheet(ann, course, sheet("s1", each(perfect, "")))
-    expect ann.put("{quiz}/sheets/{id}/version", `{"version":"red"}`).text_at("error") == "not_tied"
+    path = "{quiz}/sheets/{add_sheet(ann, course, sheet("s1", perfect))}"
+    (version, total) = each(("red", "4.00"), ("blue", "0.00"))
+    settled = ann.put("{path}/version", json.object().put("version", version).finish())
+    expect settled.text_at("status") == "settled" and settled.text_at("version") == version
+    expect settled.json_at("total") == total and ann.get(path).body == settled.body
+  })
+}
+
+test "an unreadable sheet can't be settled" {
+  with_quiz((ann, course, quiz) => {
+    id = add_sheet(ann, course, sheet("s1", ""))
+    refused = ann.put("{quiz}/sheets/{id}/version", `{"version":"red"}`)
+    expect refused.status() == 409 and refused.text_at("error") == "unreadable"
   })
 }
