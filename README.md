@@ -62,7 +62,13 @@ commas between cells, are ignored.
 
 A sheet's version is the key that has the most of its filled bubbles as correct, and a lead of one
 is enough. On each question, a wrong mark cancels a right one, and each right mark that's left earns
-an equal share of the points, rounded down to a hundredth. A sheet's `status` is one of:
+an equal share of the points, rounded down to a hundredth.
+
+A question may have `also`, a list of up to three other answers, as in
+`{"correct": "AD", "also": ["ABD"]}`. It earns the most that any one answer gives. For detection, it
+counts the filled bubbles of whichever one answer has the most of them.
+
+A sheet's `status` is one of:
 
 | Status | Meaning |
 |-|-|

@@ -73,8 +73,9 @@ pub fn uploader(state: State, everyone: Members, caller: SignedIn<Text>, course:
 pub fn Uploader.course(self) -> Str { @reader.owner }
 
 pub fn Uploader.exam_summaries(self, state: State) -> List<Summary> {
-  rows = state.exams.all().under(@reader.owner).to_list()
-  rows.map((((_, id), stored)) => exam_form.summary(id, open(@reader, stored)))
+  state.exams.all()
+    .under(@reader.owner)
+    .map(row => row.read(stored => exam_form.summary(row.key().1, open(@reader, stored))))
 }
 
 // Returns the exam's id too. The exam has the keys, so grade with it and don't show it.
@@ -100,6 +101,6 @@ pub fn no_such_exam() -> error.Error {
 }
 
 // A row is only ever found under its own course's key, so it's a bug if it belongs to another.
-fn open<T: Copy>(reader: Reader, stored: Private<T>) -> T {
+fn open<T: Copy>(reader: Reader, stored: Private<T>) -> read T {
   stored.read(reader) else panic("a row belongs to the course in its key")
 }

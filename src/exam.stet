@@ -30,11 +30,10 @@ pub fn Version.credits(self, marks: [Bubbles]) -> List<Points> {
 // sheet would agree most with whichever key has the fewest correct options.
 pub fn Version.agreement(self, marks: [Bubbles]) -> Int {
   require marks.size == @questions.size
-  claim result
-    == range_list(0, marks.size).sum(i => (marks[i] & @questions[i].correct).count_ones())
+  claim result == range_list(0, marks.size).sum(i => @questions[i].agreement(marks[i]))
 
   var agreed = 0
-  for i, question in @questions { agreed += question.right_marks(marks[i]) }
+  for i, question in @questions { agreed += question.agreement(marks[i]) }
   agreed
 }
 
@@ -111,7 +110,7 @@ pub proof fn a_blank_sheet_ties(exam: Exam, marks: [Bubbles]) {
 // A student who got everything right is never graded against another version's key.
 pub proof fn a_perfect_sheet_gets_no_other_key(exam: Exam, own: Size, marks: [Bubbles]) {
   require own < exam.versions.size, marks.size == exam.question_count
-  require every i, row in marks { row == exam.versions[own].questions[i].correct }
+  require every i, row in marks { exam.versions[own].questions[i].answers().has(row) }
   claim if exam.detect(marks) is :version(found) { found == own }
 }
 
@@ -119,5 +118,5 @@ pub proof fn a_perfect_sheet_gets_no_other_key(exam: Exam, own: Size, marks: [Bu
 pub proof fn just_a_perfect_sheet_earns_the_maximum(exam: Exam, own: Size, marks: [Bubbles]) {
   require own < exam.versions.size, marks.size == exam.question_count
   claim (exam.total(own, marks) == exam.maximum)
-    == every i, row in marks { row == exam.versions[own].questions[i].correct }
+    == every i, row in marks { exam.versions[own].questions[i].answers().has(row) }
 }

@@ -3,10 +3,18 @@ import error
 import json { Json }
 import ./bubbles { OptionCount }
 import ./exam { Exam, Name, Version, max_questions, max_versions }
-import ./question { Points, Question, QuestionPoints }
+import ./question { Answer, Points, Question, QuestionPoints, max_other_answers }
 
-// `correct` is the letters of the correct options, such as "B" or "AC".
-pub data QuestionForm is Json { correct: Text, points: QuestionPoints = 1 }
+pub type OtherAnswerForms = List<Text>
+  where it.size <= max_other_answers, "must have at most 3 answers"
+
+// An answer is the letters of its options, such as "B" or "AC". `also` is optional so that it's
+// only shown where it's in use.
+pub data QuestionForm is Json {
+  correct: Text,
+  points: QuestionPoints = 1,
+  also: OtherAnswerForms? = none,
+}
 
 pub type QuestionForms = List<QuestionForm>
   where 1 <= it.size <= max_questions, "must have 1 to 500 questions"
@@ -58,16 +66,34 @@ pub fn ExamForm.to_exam(self) -> Exam {
 fn VersionForm.to_version(self, options: OptionCount, field: Str) -> Version {
   var questions = List<Question>()
   for at, form in @questions {
-    correct = error.check_field(
-      "{field}.questions[{at}].correct",
-      if form.correct.is_empty() { none } else { bubbles.from_letters(form.correct, options) },
-      "must be one or more of the options' capital letters, each at most once",
-    )
-
-    questions.push(Question { correct, points: form.points })
+    questions.push(form.to_question(options, "{field}.questions[{at}]"))
   }
 
   Version { name: @name, questions }
+}
+
+fn QuestionForm.to_question(self, options: OptionCount, field: Str) -> Question {
+  correct = read_answer(@correct, options, "{field}.correct")
+  var also = List<Answer>()
+  for at, letters in @also else [] {
+    answer = read_answer(letters, options, "{field}.also[{at}]")
+    if answer == correct or also.has(answer) {
+      reason: error.Sentence = "has the same letters as another of the question's answers"
+      fail error.with_field(error.bad_request(reason), "{field}.also[{at}]")
+    }
+
+    also.push(answer)
+  }
+
+  Question { correct, points: @points, also }
+}
+
+fn read_answer(letters: Str, options: OptionCount, field: Str) -> Answer {
+  error.check_field(
+    field,
+    if letters.is_empty() { none } else { bubbles.from_letters(letters, options) },
+    "must be one or more of the options' capital letters, each at most once",
+  )
 }
 
 // Why two versions can't be in one exam.
@@ -82,6 +108,7 @@ pub fn version_form(version: Version) -> VersionForm {
   questions = version.questions.map(it => QuestionForm {
     correct: bubbles.to_letters(it.correct),
     points: it.points,
+    also: if it.also.is_empty() { none } else { it.also.map(answer => bubbles.to_letters(answer)) },
   })
 
   VersionForm { name: version.name, questions }

@@ -23,6 +23,39 @@ test "a question needs a correct option that's on the sheet" {
   expect refusal(second).starts_with("versions[1].questions[1].correct must be")
 }
 
+// A second version, whose first question has the answer AB and these others.
+fn version_with_also(also: Str) -> Text {
+  `{"name":"B","questions":[{"correct":"AB","points":2.5,"also":?},{"correct":"A"}]}`.replace(
+    "?",
+    also,
+  )
+}
+
+test "a question can have up to three other answers, which are shown only if it has some" {
+  shown = version_form(exam_with(version_with_also(`["CB","A","ABC"]`)).versions[1])
+  expect json.encode(shown.questions)
+    == `[{"correct":"AB","points":2.50,"also":["BC","A","ABC"]},{"correct":"A","points":1.00}]`
+  expect version_form(exam_with(version_with_also("[]")).versions[1]).questions[0].also is none
+  expect exam_with(version_with_also(`["A","B","C","AC"]`)) fails json.Error {
+    path: "versions[1].questions[0].also",
+    ..,
+  }
+}
+
+test "each other answer is written like the correct one, and has letters of its own" {
+  also = json.encode(["AC", each("", "D", "a", "AA", "BA", "CA")])
+  expect refusal(version_with_also(also)).starts_with("versions[1].questions[0].also[1] ")
+}
+
+test "an exam is refused if other answers would tie a sheet with one version's correct ones" {
+  second = `
+    {"name":"B","questions":[{"correct":"B","also":["A"]},{"correct":"A","points":2.5,"also":?}]}
+    `
+
+  expect refusal(second.replace("?", `["BC"]`)).starts_with("versions[0] can't be detected")
+  expect refusal(second.replace("?", `["B","C"]`)) == "accepted"
+}
+
 test "points are positive, in whole hundredths" {
   points = each("0", "-1", "0.001", "1000.01")
   second = `{"name":"B","questions":[{"correct":"B","points":?}]}`.replace("?", points)
@@ -82,8 +115,8 @@ test "an exam has the keys and points that its teacher sent" (drawn: List<(u32, 
 }
 
 // With so few bubbles, one key often has all of another's.
-type Answer = u32 where 1 <= it < 8
-type Keys = List<[Answer; 2]> where 2 <= it.size <= 4
+type SmallAnswer = u32 where 1 <= it < 8
+type Keys = List<[SmallAnswer; 2]> where 2 <= it.size <= 4
 
 test "an exam is accepted just if each key has a bubble that each other one lacks" (keys: Keys) {
   var versions = List<VersionForm>(), filled = List<List<Text>>()

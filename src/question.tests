@@ -28,6 +28,20 @@ test "credit is rounded down to a hundredth" {
   expect credit_for("ABCDE", correct: "ABCD", points: 0.01) == 0
 }
 
+test "a question earns the most that any one of its answers gives" {
+  question = Question { correct: row("AD"), points: 2, also: [row("ABD"), row("E")] }
+  expect question.credit(row(each("AD", "ABD", "E"))) == 2
+  expect question.credit(row(each("AB", "ABCD"))) == 1.33
+  expect question.credit(row("A")) == 1
+  expect question.credit(row(each("", "C", "AE"))) == 0
+}
+
+test "marking two answers at once earns nothing, and agrees with just one of them" {
+  question = Question { correct: row("B"), points: 1, also: [row("C"), row("DE")] }
+  expect question.credit(row("BC")) == 0 and question.agreement(row("BC")) == 1
+  expect question.agreement(row("ABCDE")) == 2 and question.agreement(row("A")) == 0
+}
+
 test "credit matches a count of the letters, for every row of five options" {
   for correct in u32(1)..32 {
     for marks in u32(0)..32 {

@@ -137,10 +137,14 @@ pub State is saved_state.Stored {
     rightly_graded = sheets.all_changes(before.sheets, ((course, exam_id, _), _, new) => {
       stored = new else return true
       reader = private_rows.read_as(course)
-      stored.read(reader) is some(sheet)
-        and exams.get((course, exam_id)) is some(stored_exam)
-        and stored_exam.read(reader) is some(exam)
-        and sheet.outcome.is_right_for(exam)
+      sheet = stored.read(reader) else return false
+
+      // `get` would copy the exam for each sheet.
+      is_right = exams.read((course, exam_id), stored_exam => {
+        stored_exam.read(reader) is some(exam) and sheet.outcome.is_right_for(exam)
+      })
+
+      is_right == true
     })
 
     kept_rightly_graded =
