@@ -68,6 +68,10 @@ A question may have `also`, a list of up to three other answers, as in
 `{"correct": "AD", "also": ["ABD"]}`. It earns the most that any one answer gives. For detection, it
 counts the filled bubbles of whichever one answer has the most of them.
 
+A question with `"dropped": true` earns nothing, and its points leave the maximum. Sheets still have
+a row for it, and it still counts for detection. Mark it in each version, since their maximums have
+to be equal.
+
 A sheet's `status` is one of:
 
 | Status | Meaning |

@@ -12,7 +12,7 @@ pub const max_questions = 500
 pub data Version { name: Name, questions: List<Question> }
   where 1 <= questions.size <= max_questions
 
-pub fn Version.maximum(self) -> Points { @questions.sum(question => question.points) }
+pub fn Version.maximum(self) -> Points { @questions.sum(question => question.worth()) }
 
 // What each question earns. `marks` has a row for each question.
 pub fn Version.credits(self, marks: [Bubbles]) -> List<Points> {
@@ -114,9 +114,25 @@ pub proof fn a_perfect_sheet_gets_no_other_key(exam: Exam, own: Size, marks: [Bu
   claim if exam.detect(marks) is :version(found) { found == own }
 }
 
-// Only a student who got everything right earns the maximum, and they always do.
+// Only a student who got everything right earns the maximum, and they always do, whatever they
+// marked on a dropped question.
 pub proof fn just_a_perfect_sheet_earns_the_maximum(exam: Exam, own: Size, marks: [Bubbles]) {
   require own < exam.versions.size, marks.size == exam.question_count
   claim (exam.total(own, marks) == exam.maximum)
-    == every i, row in marks { exam.versions[own].questions[i].answers().has(row) }
+    == every i, question in exam.versions[own].questions {
+      question.is_dropped or question.answers().has(marks[i])
+    }
+}
+
+// Dropping questions, or changing their points, never moves a sheet to another version.
+pub proof fn only_answers_count_for_detection(a: Exam, b: Exam, marks: [Bubbles]) {
+  require a.versions.size == b.versions.size
+  require a.question_count == marks.size, b.question_count == marks.size
+  require every at, version in a.versions {
+    every i, question in version.questions {
+      question.answers() == b.versions[at].questions[i].answers()
+    }
+  }
+
+  claim a.detect(marks) == b.detect(marks)
 }

@@ -8,12 +8,13 @@ import ./question { Answer, Points, Question, QuestionPoints, max_other_answers 
 pub type OtherAnswerForms = List<Text>
   where it.size <= max_other_answers, "must have at most 3 answers"
 
-// An answer is the letters of its options, such as "B" or "AC". `also` is optional so that it's
-// only shown where it's in use.
+// An answer is the letters of its options, such as "B" or "AC". `also` and `dropped` are optional
+// so that they're only shown where they're in use.
 pub data QuestionForm is Json {
   correct: Text,
   points: QuestionPoints = 1,
   also: OtherAnswerForms? = none,
+  dropped: Bool? = none,
 }
 
 pub type QuestionForms = List<QuestionForm>
@@ -69,6 +70,10 @@ fn VersionForm.to_version(self, options: OptionCount, field: Str) -> Version {
     questions.push(form.to_question(options, "{field}.questions[{at}]"))
   }
 
+  if questions.all(question => question.is_dropped) {
+    fail error.with_field(error.bad_request("can't all be dropped"), "{field}.questions")
+  }
+
   Version { name: @name, questions }
 }
 
@@ -85,7 +90,7 @@ fn QuestionForm.to_question(self, options: OptionCount, field: Str) -> Question 
     also.push(answer)
   }
 
-  Question { correct, points: @points, also }
+  Question { correct, points: @points, also, is_dropped: @dropped == true }
 }
 
 fn read_answer(letters: Str, options: OptionCount, field: Str) -> Answer {
@@ -109,6 +114,7 @@ pub fn version_form(version: Version) -> VersionForm {
     correct: bubbles.to_letters(it.correct),
     points: it.points,
     also: if it.also.is_empty() { none } else { it.also.map(answer => bubbles.to_letters(answer)) },
+    dropped: if it.is_dropped { true } else { none },
   })
 
   VersionForm { name: version.name, questions }

@@ -56,6 +56,27 @@ test "an exam is refused if other answers would tie a sheet with one version's c
   expect refusal(second.replace("?", `["B","C"]`)) == "accepted"
 }
 
+test "a dropped question's points leave the maximum, and it's shown as dropped" {
+  second = `
+    {"name":"B","questions":[
+      {"correct":"B","points":7,"dropped":true},{"correct":"A","points":3.5,"dropped":false}]}
+    `
+
+  made = exam_with(second)
+  expect made.question_count == 2 and made.maximum == 3.5
+  expect json.encode(version_form(made.versions[1]).questions)
+    == `[{"correct":"B","points":7.00,"dropped":true},{"correct":"A","points":3.50}]`
+}
+
+test "versions are worth the same once questions are dropped, and have one left" {
+  second = `
+    {"name":"B","questions":[{"correct":"B","dropped":true},{"correct":"A","points":2.5,"dropped":?}]}
+    `
+
+  expect refusal(second.replace("?", "false")).starts_with("versions[1] must be worth as many")
+  expect refusal(second.replace("?", "true")) == "versions[1].questions can't all be dropped"
+}
+
 test "points are positive, in whole hundredths" {
   points = each("0", "-1", "0.001", "1000.01")
   second = `{"name":"B","questions":[{"correct":"B","points":?}]}`.replace("?", points)

@@ -10,9 +10,14 @@ pub type Answer = Bubbles where it != 0
 pub const max_other_answers = 3
 pub type OtherAnswers = List<Answer> where it.size <= max_other_answers
 
-// `also` has the answers that are accepted besides `correct`.
-pub data Question { correct: Bubbles, points: QuestionPoints, also: OtherAnswers = [] }
-  where correct != 0
+// `also` has the answers that are accepted besides `correct`. A dropped question earns nothing, but
+// still counts for detection.
+pub data Question {
+  correct: Bubbles,
+  points: QuestionPoints,
+  also: OtherAnswers = [],
+  is_dropped: Bool = false,
+} where correct != 0
 
 pub spec fn Question.answers(self) -> [Bubbles] { [@correct] + @also }
 
@@ -47,14 +52,22 @@ pub fn Question.agreement(self, marks: Bubbles) -> Int {
   most
 }
 
-// The most that any one of the question's answers gives.
-pub fn Question.credit(self, marks: Bubbles) -> Points {
-  claim 0 <= result <= @points
-  claim (result == @points) == @answers().has(marks)
-  claim if @answers().all(answer => (marks & answer) == 0) { result == 0 }
-  claim every answer in @answers() { credit_by(answer, @points, marks) <= result }
-  claim any answer in @answers() { credit_by(answer, @points, marks) == result }
+// What the question adds to its version's maximum.
+pub fn Question.worth(self) -> Points {
+  if @is_dropped { 0 } else { @points }
+}
 
+// The most that any one of the question's answers gives, unless it's dropped.
+pub fn Question.credit(self, marks: Bubbles) -> Points {
+  claim 0 <= result <= @worth() <= @points
+  claim (result == @points) == (not @is_dropped and @answers().has(marks))
+  claim if @is_dropped or @answers().all(answer => (marks & answer) == 0) { result == 0 }
+  claim if not @is_dropped {
+    (every answer in @answers() { credit_by(answer, @points, marks) <= result })
+      and any answer in @answers() { credit_by(answer, @points, marks) == result }
+  }
+
+  if @is_dropped { return 0 }
   var most = credit_by(@correct, @points, marks)
   for answer in @also { most = max(most, credit_by(answer, @points, marks)) }
   most

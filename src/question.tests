@@ -42,6 +42,12 @@ test "marking two answers at once earns nothing, and agrees with just one of the
   expect question.agreement(row("ABCDE")) == 2 and question.agreement(row("A")) == 0
 }
 
+test "a dropped question earns nothing, and still agrees with its marks" {
+  question = Question { correct: row("AD"), points: 2, also: [row("B")], is_dropped: true }
+  expect question.credit(row(each("AD", "A", "B", ""))) == 0 and question.worth() == 0
+  expect question.agreement(row("AD")) == 2 and question.agreement(row("B")) == 1
+}
+
 test "credit matches a count of the letters, for every row of five options" {
   for correct in u32(1)..32 {
     for marks in u32(0)..32 {
