@@ -50,6 +50,16 @@ pub data Exam {
       version => version.questions.size == question_count and version.maximum() == maximum
     )
 
+// Whether the two differ at most in what a correction may change, so that they take the same
+// sheets.
+pub fn Exam.has_layout_of(self, other: Exam) -> Bool {
+  @name == other.name
+    and @options == other.options
+    and @question_count == other.question_count
+    and @versions.size == other.versions.size
+    and every at, version in @versions { version.name == other.versions[at].name }
+}
+
 // Versions are named by their positions in `Exam.versions`.
 pub type Detection = version(Size) | tie(List<Size>)
 

@@ -41,9 +41,7 @@ pub fn ExamForm.to_exam(self) -> Exam {
     field = "versions[{at}]"
     version = form.to_version(@options, field)
     for earlier in versions {
-      if clash(earlier, version) is some(reason) {
-        fail error.with_field(error.bad_request(reason), field)
-      }
+      if clash(earlier, version) is some(reason) { fail bad_field(field, reason) }
     }
 
     versions.push(version)
@@ -56,12 +54,45 @@ pub fn ExamForm.to_exam(self) -> Exam {
   // goes backward so that, of two that are the same, the later one is blamed.
   for at, version in reverse made.versions {
     if made.detect(version.questions.map(question => question.correct)) != :version(at) {
-      reason: error.Sentence = "can't be detected, as another version has all of its answers"
-      fail error.with_field(error.bad_request(reason), "versions[{at}]")
+      fail bad_field(
+        "versions[{at}]",
+        "can't be detected, as another version has all of its answers",
+      )
     }
   }
 
   made
+}
+
+// The exam with other keys. Fails with a 400 that names the field at fault.
+pub fn corrected(exam: Exam, versions: VersionForms) -> Exam {
+  claim if succeeds { result.has_layout_of(exam) }
+
+  // It's the exam that saving these keys afresh would make, so it has passed the same checks.
+  claim if succeeds {
+    ExamForm { name: exam.name, options: exam.options, versions }.to_exam() returns afresh
+      and afresh == result
+  }
+
+  if versions.size != exam.versions.size {
+    fail bad_field("versions", "must have as many versions as the exam")
+  }
+
+  for at, form in versions {
+    if form.name != exam.versions[at].name {
+      fail bad_field("versions[{at}].name", "must stay as it is, with the versions in their order")
+    }
+
+    if form.questions.size != exam.question_count {
+      fail bad_field("versions[{at}].questions", "must have as many questions as the exam")
+    }
+  }
+
+  ExamForm { name: exam.name, options: exam.options, versions }.to_exam()
+}
+
+fn bad_field(field: Str, reason: error.Sentence) -> error.Error {
+  error.with_field(error.bad_request(reason), field)
 }
 
 fn VersionForm.to_version(self, options: OptionCount, field: Str) -> Version {
@@ -71,7 +102,7 @@ fn VersionForm.to_version(self, options: OptionCount, field: Str) -> Version {
   }
 
   if questions.all(question => question.is_dropped) {
-    fail error.with_field(error.bad_request("can't all be dropped"), "{field}.questions")
+    fail bad_field("{field}.questions", "can't all be dropped")
   }
 
   Version { name: @name, questions }
@@ -83,8 +114,7 @@ fn QuestionForm.to_question(self, options: OptionCount, field: Str) -> Question 
   for at, letters in @also else [] {
     answer = read_answer(letters, options, "{field}.also[{at}]")
     if answer == correct or also.has(answer) {
-      reason: error.Sentence = "has the same letters as another of the question's answers"
-      fail error.with_field(error.bad_request(reason), "{field}.also[{at}]")
+      fail bad_field("{field}.also[{at}]", "has the same letters as another of the answers")
     }
 
     also.push(answer)

@@ -156,3 +156,31 @@ test "an exam is accepted just if each key has a bubble that each other one lack
 
   expect are_distinct
 }
+
+// Returns the field that's refused, if an exam of the versions A and B is given these.
+fn field_refused_in(versions: [(Str, Str)]) -> Text? {
+  was = exam_with(`{"name":"B","questions":[{"correct":"B","points":2.5},{"correct":"A"}]}`)
+  forms = versions.map(((name, key)) => VersionForm {
+    name,
+    questions: key.words().map(correct => QuestionForm { correct }),
+  })
+
+  made = corrected(was, forms) catch error.Error(e) { return error.field_of(e) }
+  expect made.name == "Quiz" and made.options == 3 and made.maximum == 2
+  expect made.versions.map(version => version_form(version)) == forms
+  none
+}
+
+test "a correction may change answers and points, and not the versions' names, order or size" {
+  expect field_refused_in([("A", "C A"), ("B", "A C")]) is none
+  expect field_refused_in([("A", "C A"), ("b", "A C")]) == "versions[1].name"
+  expect field_refused_in([("B", "A C"), ("A", "C A")]) == "versions[0].name"
+  expect field_refused_in([("A", "C A"), ("B", "A C"), ("C", "B B")]) == "versions"
+  expect field_refused_in([("A", "C"), ("B", "A")]) == "versions[0].questions"
+  expect field_refused_in([("A", "C A"), ("B", "A C B")]) == "versions[1].questions"
+}
+
+test "a correction is refused for what a new exam would be" {
+  expect field_refused_in([("A", "C A"), ("B", "A D")]) == "versions[1].questions[1].correct"
+  expect field_refused_in([("A", "C A"), ("B", "C AB")]) == "versions[0]"
+}

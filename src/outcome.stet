@@ -20,6 +20,10 @@ pub fn assess(exam: Exam, file: [u8]) -> Outcome {
   claim result.is_read_from(file, exam)
 
   sheet = scan.parse(file, exam.options, exam.question_count) catch why { return :unreadable(why) }
+  detect_and_grade(exam, sheet)
+}
+
+fn detect_and_grade(exam: Exam, take sheet: Scan) -> Outcome {
   match exam.detect(sheet.marks) {
     :version(version) => :graded(sheet, Grade { version, total: exam.total(version, sheet.marks) })
     :tie(tied) => :ambiguous(sheet, tied)
@@ -52,6 +56,28 @@ pub fn Outcome.settled_as(take self, exam: Exam, version: Size) -> Outcome? {
       :settled(sheet, Grade { version, total: exam.total(version, sheet.marks) })
     :unreadable(_) => none
   }
+}
+
+// The outcome under an exam's corrected keys.
+pub fn Outcome.regraded(take self, exam: Exam) -> Outcome {
+  claim result.is_right_for(exam)
+  claim result.scan() == @scan() and result.settled_version() == @settled_version()
+  claim if self is :unreadable(_) { result == self }
+
+  match take self {
+    :graded(sheet, _) | :ambiguous(sheet, _) => detect_and_grade(exam, sheet)
+    :settled(sheet, Grade { version, .. }) =>
+      :settled(sheet, Grade { version, total: exam.total(version, sheet.marks) })
+    :unreadable(why) => :unreadable(why)
+  }
+}
+
+// A sheet's outcome has no memory of earlier keys. However it came by one that's right for an exam,
+// it's the same as if its file had been uploaded to that exam, and settled alike.
+pub proof fn earlier_keys_leave_no_trace(exam: Exam, file: [u8], a: Outcome, b: Outcome) {
+  require a.is_read_from(file, exam), a.is_right_for(exam)
+  require b.is_read_from(file, exam), b.is_right_for(exam)
+  claim if a.settled_version() == b.settled_version() { a == b }
 }
 
 // Whether this follows from the sheet's marks and the exam's keys. The store saves no other.
@@ -90,6 +116,10 @@ pub fn Outcome.grade(self) -> Grade? {
     :graded(_, grade) | :settled(_, grade) => grade
     :ambiguous(_, _) | :unreadable(_) => none
   }
+}
+
+pub fn Outcome.settled_version(self) -> Size? {
+  if self is :settled(_, grade) { grade.version } else { none }
 }
 
 pub fn Outcome.scan(self) -> Scan? {

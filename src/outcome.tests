@@ -39,3 +39,29 @@ test "an outcome that doesn't follow from the marks isn't right" {
 
   expect not wrong.is_right_for(quiz())
 }
+
+// Red's second answer has become D, as blue's is, and its last two questions have swapped points.
+fn corrected_quiz() -> Exam {
+  red = `{"correct":"B"},{"correct":"CD","points":2}`
+  text = quiz_json("Quiz").replace(red, `{"correct":"D","points":2},{"correct":"CD"}`)
+  json.decode<ExamForm>(text).to_exam()
+}
+
+type Row = u32 where it < 16
+type VersionIndex = Int where 0 <= it < 4
+
+test "a regraded sheet is as it would be under the new keys from the start" (
+  rows: [Row; 3],
+  is_torn: Bool,
+  choice: VersionIndex?,
+) {
+  lines = rows[..if is_torn { 2 } else { 3 }].map(row => row.to_radix(2, 4))
+  file = "student: s1\n{lines.join("\n")}"
+  [before, afresh] = [quiz(), corrected_quiz()].map(exam => {
+    assessed = assess(exam, file)
+    assessed.settled_as(exam, choice else return assessed) else assessed
+  }) else panic("there are two")
+
+  expect before.regraded(corrected_quiz()) == afresh
+  expect afresh.regraded(quiz()) == before
+}
