@@ -40,7 +40,7 @@ pub fn sheet_id(exam_id: Str, file_name: Str, content_hash: [u8]) -> Text {
   codec.hex(sha256.sha256(concat([content_hash, "{exam_id}/{file_name}"]))[..16])
 }
 
-// Whether nothing that came from the upload differs. Only the teacher's choice of version may.
+// Whether nothing that came from the upload differs. Only its version and its grade may.
 fn Sheet.is_same_upload(self, other: Sheet) -> Bool {
   @file_name == other.file_name
     and @file == other.file
@@ -73,6 +73,16 @@ pub fn State.is_assistant(self, user_id: Str, course: Str) -> Bool {
 fn is_scanner(everyone: Members, user_id: Str, course: Str) -> Bool {
   key_id = user_id.strip_prefix("key:") else return false
   api_keys.list(everyone, :team(course)).any(key => key.id == key_id)
+}
+
+// Whether a sheet is still there, is right for the corrected exam, and is settled as it was.
+fn is_regraded(before: State, after: State, key: (Text, Text, Text), corrected: Exam) -> Bool {
+  reader = private_rows.read_as(key.0)
+  (some(earlier), some(later)) = (before.sheets.get(key), after.sheets.get(key)) else return false
+  earlier.read(reader) is some(was)
+    and later.read(reader) is some(sheet)
+    and sheet.outcome.is_right_for(corrected)
+    and sheet.outcome.settled_version() == was.outcome.settled_version()
 }
 
 // Every saved sheet has an exam, and its outcome follows from that exam's keys.
@@ -110,12 +120,33 @@ pub State is saved_state.Stored {
       before.is_teacher(tx.user_id, course) and (new is none or new?.owner == course)
     })
 
-    kept_own_exams = tx.keeps_rule("only a course's teacher can add or remove its exams", own_exams)
+    kept_own_exams = tx.keeps_rule("only a course's teacher can change its exams", own_exams)
     proved require kept_own_exams
 
-    exams_are_fixed = exams.all_changes(before.exams, (_, was, new) => was is none or new is none)
-    kept_exams_are_fixed = tx.keeps_rule("an exam never changes", exams_are_fixed)
-    proved require kept_exams_are_fixed
+    layouts_are_fixed = exams.all_changes(before.exams, ((course, _), was, new) => {
+      (some(earlier), some(later)) = (was, new) else return true
+      reader = private_rows.read_as(course)
+      earlier.read(reader) is some(exam)
+        and later.read(reader) is some(corrected)
+        and corrected.has_layout_of(exam)
+    })
+
+    kept_layouts_are_fixed =
+      tx.keeps_rule("only an exam's answers and points can change", layouts_are_fixed)
+    proved require kept_layouts_are_fixed
+
+    // The rules on sheets don't see one that a correction has left alone.
+    all_regraded = exams.all_changes(before.exams, (key, was, new) => {
+      (some(_), some(later)) = (was, new) else return true
+      corrected = later.read(private_rows.read_as(key.0)) else return false
+      before.sheets.keys_in(:under(key)).all(it => is_regraded(before, after, it, corrected))
+    })
+
+    kept_all_regraded = tx.keeps_rule(
+      "a correction keeps and regrades every sheet, and settles none differently",
+      all_regraded,
+    )
+    proved require kept_all_regraded
 
     // This one isn't proved, since a proof can't tell that `is_scanner` agrees with the route's
     // check.

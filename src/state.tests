@@ -3,20 +3,22 @@
 
 import ./exam { Version }
 import ./outcome { Grade }
-import ./question { Points, Question }
+import ./question { Points, Question, QuestionPoints }
 import ./scan { Scan, Student, Unreadable }
 
 fn course_of(teacher: Str) -> Course { Course { name: "Biology", teacher } }
 
 // One question, whose answer is A in the first version and B in the second.
-fn exam_in(course: Str, name: Name) -> Private<Exam> {
+fn exam_of(name: Name, points: QuestionPoints = 1) -> Exam {
   versions = [u32(1), 2].map(correct => Version {
     name: "{correct}",
-    questions: [Question { correct, points: 1 }],
+    questions: [Question { correct, points }],
   })
 
-  Private(course, Exam { name, options: 2, question_count: 1, maximum: 1, versions })
+  Exam { name, options: 2, question_count: 1, maximum: points, versions }
 }
+
+fn exam_in(course: Str, name: Name) -> Private<Exam> { Private(course, exam_of(name)) }
 
 fn sheet_of(take outcome: Outcome) -> Sheet {
   Sheet { file_name: "a.txt", file: attachments.fake_file(), uploaded_at: Moment.epoch(), outcome }
@@ -103,8 +105,47 @@ test "only a course's teacher can add or remove its exams" {
   expect not is_allowed(user, state => state.exams.insert(("bio", "new"), exam_in("art", "New")))
 }
 
-test "an exam never changes" {
-  expect not is_allowed("ann", state => state.exams.put(("bio", "quiz"), exam_in("bio", "New")))
+test "only a course's teacher can correct its exams" {
+  user = each("ann", "tom", "bo")
+  corrected = Private("bio", exam_of("Quiz", points: 2))
+  expect is_allowed(user, state => state.exams.put(("bio", "quiz"), corrected)) == (user == "ann")
+}
+
+test "only an exam's answers and points can change" {
+  was = exam_of("Quiz")
+  (first, second) = (was.versions[0], was.versions[1])
+  longer = was.versions.map(it => Version { ..it, questions: it.questions + it.questions })
+  new = each(
+    Exam { ..was, name: "New" },
+    Exam { ..was, options: 3 },
+    Exam { ..was, question_count: 2, maximum: 2, versions: longer },
+    Exam { ..was, versions: [first, Version { ..second, name: "3" }] },
+    Exam { ..was, versions: [second, first] },
+    Exam { ..was, versions: [first, second, Version { ..second, name: "3" }] },
+  )
+
+  expect not is_allowed("ann", state => state.exams.put(("bio", "quiz"), Private("bio", new)))
+}
+
+// Whether Ann may make the quiz's question worth 2, in a change that takes its one sheet from `was`
+// to `new`, or else deletes it.
+fn may_correct(was: Outcome, new: Outcome?) -> Bool {
+  var before = sample_state()
+  saved = sheet_of(was)
+  before.sheets.insert(key_in("quiz"), Private("bio", saved))
+  is_allowed_from(before, "ann", state => {
+    state.exams.put(("bio", "quiz"), Private("bio", exam_of("Quiz", points: 2)))
+    outcome = new else return state.sheets.remove(key_in("quiz"))
+    state.sheets.put(key_in("quiz"), Private("bio", Sheet { ..saved, outcome }))
+  })
+}
+
+test "a correction keeps and regrades every sheet, and settles none differently" {
+  expect may_correct(graded(1), graded(2)) and may_correct(settled(1), settled(1))
+  expect not may_correct(graded(1), graded(1))
+  expect not may_correct(each(graded(1), unreadable("s1")), none)
+  expect not may_correct(settled(1), each(settled(0), tied()))
+  expect not may_correct(tied(), settled(0))
 }
 
 test "a course has at most 200 exams" {
