@@ -101,6 +101,7 @@ These are under `/courses/:course`, and are for its teacher unless they say othe
 | `POST /exams` | Saves an exam, as above. `points` is 1 if it's left out |
 | `GET /exams` | Lists the exams, without their keys. Assistants may too |
 | `GET`, `DELETE /exams/:exam` | Shows an exam's keys, or deletes it with its sheets |
+| `PUT /exams/:exam/keys` | Corrects an exam's keys, as below |
 | `POST /batches` | Takes a multipart form, with the exam's name in `exam` and a file for each sheet. Assistants and scanners may too |
 | `GET /exams/:exam/sheets` | Lists the sheets, `limit` at a time. If the reply has a `next`, pass it as `from` |
 | `GET /exams/:exam/review` | The same, for those that are held |
@@ -110,6 +111,19 @@ These are under `/courses/:course`, and are for its teacher unless they say othe
 | `GET /exams/:exam/grades.csv` | Downloads the grades |
 | `GET /assistants`; `PUT`, `DELETE /assistants/:member` | Lists, adds or removes assistants, by id |
 | `GET`, `POST /scanner-keys`; `DELETE /scanner-keys/:id` | Lists, makes or revokes keys. A key is shown only once |
+
+## Correcting the keys
+
+`PUT /exams/:exam/keys` takes `versions`, in the form used to save an exam, so those that
+`GET /exams/:exam` shows can be edited and sent back. Answers and points may change, but not the
+versions' names, order or number of questions. A refusal is a 400 that names the `field`.
+
+Every readable sheet is detected and graded afresh, except that a settled one keeps its version. The
+reply has the new `maximum`, and `changes`. That has an entry for each sheet whose status, version,
+tied versions or total changed, in the spreadsheet's order. An entry has `before` and `after`, each
+as the list of sheets shows it.
+
+With `"preview": true` beside `versions`, the reply is the same, but nothing is saved.
 
 ## Limits
 

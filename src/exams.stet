@@ -1,4 +1,4 @@
-// The routes for a course's exams. An exam never changes, so its grades always match its keys.
+// The routes for a course's exams. corrections.stet has the one that changes an exam's keys.
 import error
 import format
 import json { Json }

@@ -25,9 +25,12 @@ fn download(caller: SignedIn<Text>, request: Request, course: Str, exam_id: Str)
   })
 }
 
+// What the spreadsheet is sorted by. Sheets that are alike in this stay in order of id.
+pub fn row_order(view: SheetView) -> (Str, Str) { (view.student else "", view.file_name[..]) }
+
 // A held sheet has a row too, so that its student isn't overlooked. Its total is empty, and not 0.
 fn spreadsheet(take views: List<SheetView>, maximum: Points) -> csv.Writer {
-  views.sort_by(view => (view.student else "", view.file_name[..]))
+  views.sort_by(view => row_order(view))
   var sheet_counts = Map<Text, Int>()
   for view in views {
     if view.student is some(student) { sheet_counts.increment(student) }

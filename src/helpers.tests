@@ -52,6 +52,22 @@ pub fn quiz_json(name: Str) -> Text {
   "\{\"name\":{json.quote(name)},\"options\":4,\"versions\":[{versions}]}"
 }
 
+// The quiz's versions with their first question dropped, and a second answer to one of red's.
+pub const revised_versions = `
+  [{"name":"red","questions":[
+    {"correct":"A","dropped":true},{"correct":"B","also":["A"]},{"correct":"CD","points":2}]},
+  {"name":"green","questions":[
+    {"correct":"B","dropped":true},{"correct":"C"},{"correct":"AD","points":2}]},
+  {"name":"blue","questions":[
+    {"correct":"C","dropped":true},{"correct":"D"},{"correct":"AB","points":2}]},
+  {"name":"gold","questions":[
+    {"correct":"D","dropped":true},{"correct":"A"},{"correct":"BC","points":2}]}]
+  `
+
+pub fn correction_json(preview: Bool) -> Text {
+  "\{\"preview\":{preview},\"versions\":{revised_versions}}"
+}
+
 // Returns the new exam's path.
 pub fn add_quiz(teacher: TestClient, course: Str, name: Str = "Quiz") -> Text {
   "{course}/exams/{teacher.post("{course}/exams", quiz_json(name)).text_at("id")}"

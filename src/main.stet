@@ -15,6 +15,7 @@ import server/slots
 import ./access
 import ./accounts
 import ./batches
+import ./corrections
 import ./courses
 import ./exams
 import ./grades
@@ -52,6 +53,7 @@ fn add_routes(edit router: http.Router<Text>) {
   accounts.add_routes(edit router)
   courses.add_routes(edit router)
   exams.add_routes(edit router)
+  corrections.add_routes(edit router)
   batches.add_routes(edit router)
   results.add_routes(edit router)
   grades.add_routes(edit router)

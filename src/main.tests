@@ -4,8 +4,8 @@ import server/request_search
 import server/scenarios { anonymous }
 import server/two_worlds
 import ./helpers {
-  new_assistant, new_scanner, add_course, add_quiz, log_in, perfect, sheet, sign_up, tied, upload,
-  with_server,
+  new_assistant, new_scanner, add_course, add_quiz, correction_json, log_in, perfect,
+  revised_versions, sheet, sign_up, tied, upload, with_server,
 }
 
 with scenarios
@@ -22,6 +22,9 @@ fn set_up_customer(name: Str) -> Customer {
     exam,
   )
   _ = teacher.put("{quiz}/sheets/{batch.text_at("sheets.1.id")}/version", `{"version":"red"}`)
+  for preview in [true, false] { _ = teacher.put("{quiz}/keys", correction_json(preview)) }
+  revised = "\{\"name\":\"{name}'s retake\",\"options\":4,\"versions\":{revised_versions}}"
+  _ = teacher.post("{course}/exams", revised)
   (assistant, _) = new_assistant(teacher, course, "{name}-assistant")
   (former, place) = new_assistant(teacher, course, "{name}-former")
   (scanner, _) = new_scanner(teacher, course)

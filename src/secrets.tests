@@ -6,8 +6,8 @@
 import json
 import server/scenarios { Reply, TestClient, anonymous }
 import ./helpers {
-  add_course, add_quiz, add_short_quiz, new_assistant, new_scanner, partial, perfect, quiz_json,
-  sheet, sign_up, tied, upload, with_server,
+  add_course, add_quiz, add_short_quiz, correction_json, new_assistant, new_scanner, partial,
+  perfect, quiz_json, sheet, sign_up, tied, upload, with_server,
 }
 
 with scenarios
@@ -125,6 +125,7 @@ fn probe(client: TestClient, method: Str, path: Str, world: World) -> List<Reply
     "POST courses" => [`{"name":"ann's course"}`]
     "POST exams" => [quiz_json("Quiz")]
     "POST scanner-keys" => [key]
+    "PUT keys" => [correction_json(preview: true), correction_json(preview: false)]
     "PUT version" => [`{"version":"red"}`, `{"version":"odd"}`]
     else => [""]
   }

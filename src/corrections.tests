@@ -1,0 +1,261 @@
+import server/scenarios { Reply, TestClient, kill, start }
+import ./helpers { add_course, new_assistant, new_scanner, sheet, sign_up, upload, with_server }
+
+with scenarios
+
+// Unlike the server's own forms, these can hold keys that it refuses.
+data Asked is Json { correct: Text, points: Int = 1, also: List<Text> = [], dropped: Bool = false }
+data Key is Json { name: Text, questions: List<Asked> }
+
+const red = 0
+const blue = 1
+
+fn key_of(name: Str, answers: [Str]) -> Key {
+  Key { name, questions: answers.map(correct => Asked { correct, points: correct.size }) }
+}
+
+// A student's file, from marks such as "A - BC", in which "-" is an empty row.
+fn file_of(student: Str, marks: Str) -> (Text, Text) {
+  rows = marks.words().map(row => "ABCD".char_list().map(it => "{Int(row.chars.has(it))}").join(""))
+  sheet(student, rows.join("\n"))
+}
+
+// Ann's exam Test, with the keys that she means it to have and the files that it's been sent.
+data Class {
+  ann: TestClient,
+  scanner: TestClient,
+  course: Text,
+  exam: Text,
+  keys: List<Key>,
+  files: List<(Text, Text)> = [],
+  paths: Map<Text, Text> = Map(),
+}
+
+fn Class.add_sheets(edit self, sheets: [(Str, Str)]) {
+  files = sheets.map(((student, marks)) => file_of(student, marks))
+  reply = upload(@scanner, @course, files, exam: "Test")
+  for i, (student, _) in sheets {
+    @paths[student] = "{@exam}/sheets/{reply.text_at("sheets.{i}.id")}"
+  }
+
+  @files.extend(files)
+}
+
+fn Class.settle(self, student: Str, version: Str) -> Reply {
+  @ann.put("{@paths[student]}/version", json.object().put("version", version).finish())
+}
+
+fn body_of(keys: List<Key>, preview: Bool = false) -> Text {
+  body = json.object().put("versions", keys)
+  if preview { body.put("preview", true).finish() } else { body.finish() }
+}
+
+fn Class.send_keys(self, preview: Bool = false) -> Reply {
+  @ann.put("{@exam}/keys", body_of(@keys, preview))
+}
+
+// A sheet's status, and then its version and total or the versions that tie.
+fn standing_in(shown: json.Node) -> Text {
+  status = shown.at("status").text()
+  match status {
+    "unreadable" => status
+    "ambiguous" => "tie {shown.at("tied").decode<List<Text>>().join(" ")}"
+    else => "{status} {shown.at("version").text()} {shown.at("total").json()}"
+  }
+}
+
+fn Class.standing(self, student: Str) -> Text {
+  standing_in(json.parse(@ann.get(@paths[student]).body).root())
+}
+
+fn changes_in(reply: Reply) -> List<Text> {
+  expect reply.status() == 200
+  json.parse(reply.body).at("changes").list(f: change => {
+    (before, after) = (change.at("before"), change.at("after"))
+    "{before.at("student").text()}: {standing_in(before)} > {standing_in(after)}"
+  })
+}
+
+// All that the teacher is shown of the exam.
+fn Class.shown(self) -> List<Text> {
+  ["", "/sheets", "/review", "/grades.csv"].map(page => @ann.get("{@exam}{page}").body)
+}
+
+fn new_class() -> Class {
+  ann = sign_up("ann")
+  course = add_course(ann)
+  keys: List<Key> = [key_of("red", ["A", "B", "C", "AD"]), key_of("blue", ["BC", "D", "A", "C"])]
+  form = json.object().put("name", "Test").put("options", 4).put("versions", keys).finish()
+  exam = "{course}/exams/{ann.post("{course}/exams", form).text_at("id")}"
+  var class = Class { ann, scanner: new_scanner(ann, course).0, course, exam, keys }
+  class.add_sheets([
+    ("al", "A B D AD"),
+    ("bo", "A D D -"),
+    ("cy", "A D D -"),
+    ("di", "A D C -"),
+    ("ed", "BC D A C"),
+    ("fay", "A"),
+  ])
+
+  expect class.settle("cy", "blue").json_at("total") == "1.00"
+  class
+}
+
+fn preview_and_correct_an_answer(edit class: Class) {
+  class.keys[red].questions[2].correct = "D"
+  before = class.shown()
+  previewed = class.send_keys(preview: true)
+  expect previewed.json_at("maximum") == "5.00" and class.shown() == before
+  expect changes_in(previewed) == [
+    "al: graded red 4.00 > graded red 5.00",
+    "bo: tie red blue > graded red 2.00",
+    "di: graded red 2.00 > tie red blue",
+  ]
+
+  expect class.send_keys().body == previewed.body
+  after = class.shown()
+  for i in 0..3 {
+    expect before[1].contains(previewed.json_at("changes.{i}.before"))
+    expect after[1].contains(previewed.json_at("changes.{i}.after"))
+  }
+
+  held = class.ann.get("{class.exam}/review")
+  expect held.int_at("sheets.size") == 2
+  expect [0, 1].map(i => held.text_at("sheets.{i}.student")).sorted() == ["di", "fay"]
+  expect class.standing("cy") == "settled blue 1.00"
+  expect changes_in(class.send_keys()).is_empty()
+
+  kill()
+  start([])
+  expect class.shown() == after and changes_in(class.send_keys()).is_empty()
+  for (name, content) in class.files {
+    expect class.ann.get("{class.paths[name.trim_suffix(".txt")]}/file").body == content
+  }
+
+  again = upload(class.scanner, class.course, class.files, exam: "Test")
+  expect again.body.count(`"is_repeat":true`) == 6
+}
+
+fn accept_other_answers(edit class: Class) {
+  class.keys[red].questions[1].also = ["C"]
+  class.keys[red].questions[3].also = ["ABD"]
+  expect changes_in(class.send_keys()).is_empty()
+
+  class.add_sheets([
+    ("gus", "A C D AB"),
+    ("hal", "A BC D ABCD"),
+    ("ivy", "- C - -"),
+    ("jo", "B BC - -"),
+  ])
+  expect ["gus", "hal", "ivy", "jo"].map(student => class.standing(student))
+    == ["graded red 4.33", "graded red 3.33", "graded red 1.00", "tie red blue"]
+  expect class.ann.get(class.paths["hal"]).json_at("credits") == "[1.00,0.00,1.00,1.33]"
+}
+
+fn drop_a_question(edit class: Class) {
+  class.keys[red].questions[0].dropped = true
+  class.keys[blue].questions[2].dropped = true
+  reply = class.send_keys()
+  expect reply.json_at("maximum") == "4.00"
+  expect changes_in(reply) == [
+    "al: graded red 5.00 > graded red 4.00",
+    "bo: graded red 2.00 > graded red 1.00",
+    "ed: graded blue 5.00 > graded blue 4.00",
+    "gus: graded red 4.33 > graded red 3.33",
+    "hal: graded red 3.33 > graded red 2.33",
+  ]
+
+  Class { ann, course, exam, .. } = class
+  spreadsheet = ann.get("{exam}/grades.csv").body
+  expect spreadsheet.contains("di,ambiguous,,,4.00,di.txt")
+  expect ann.get(class.paths["al"]).json_at("credits.0") == "0.00"
+  id = ann.get(exam).text_at("id")
+  expect new_assistant(ann, course, "tom").0.get("{course}/exams").json_at("exams.0")
+    == `{"id":"?","name":"Test","options":4,"question_count":4,"maximum":4.00}`.replace("?", id)
+
+  versions = ann.get(exam).json_at("versions")
+  expect versions.count("also") == 2 and versions.count("dropped") == 2
+  expect changes_in(ann.put("{exam}/keys", `{"versions":` + versions + "}")).is_empty()
+
+  saved = ann.post("{course}/exams", `{"name":"Afresh","options":4,"versions":` + versions + "}")
+  afresh = "{course}/exams/{saved.text_at("id")}"
+  cy = upload(ann, course, class.files, exam: "Afresh").text_at("sheets.2.id")
+  expect ann.put("{afresh}/sheets/{cy}/version", `{"version":"blue"}`).status() == 200
+  expect ann.get("{afresh}/grades.csv").body == spreadsheet
+}
+
+fn settle_and_change_points(edit class: Class) {
+  expect class.settle("bo", "blue").json_at("total") == "1.00"
+  expect class.settle("cy", "red").json_at("total") == "1.00"
+  refused = class.settle("fay", "red")
+  expect refused.status() == 409 and refused.text_at("error") == "unreadable"
+
+  class.keys[red].questions[2].points = 3
+  class.keys[blue].questions[1].points = 3
+  expect class.send_keys().json_at("maximum") == "6.00"
+  expect ["al", "ed", "bo", "cy"].map(student => class.standing(student))
+    == ["graded red 6.00", "graded blue 6.00", "settled blue 3.00", "settled red 3.00"]
+}
+
+fn Class.expect_refusal(self, field: Str, spoil: fn(edit List<Key>)) {
+  var keys = copy @keys
+  spoil(edit keys)
+  before = @shown()
+  for preview in [false, true] {
+    reply = @ann.put("{@exam}/keys", body_of(keys, preview))
+    expect reply.status() == 400 and reply.text_at("field") == field and @shown() == before
+  }
+}
+
+fn send_bad_keys(class: Class) {
+  class.expect_refusal("versions[1]", keys => keys[red].questions[1].dropped = true)
+  class.expect_refusal("versions[0].questions", keys => {
+    for edit key in keys {
+      for edit question in key.questions { question.dropped = true }
+    }
+  })
+
+  class.expect_refusal("versions[1].name", keys => keys[blue].name = "green")
+  class.expect_refusal("versions[0].name", keys => keys.reverse())
+  class.expect_refusal("versions[0].questions", keys => {
+    for edit key in keys { key.questions.push(Asked { correct: "A" }) }
+  })
+
+  class.expect_refusal("versions[0].questions[3].also[0]", keys => {
+    keys[red].questions[3].also = ["DA"]
+  })
+
+  class.expect_refusal("versions[0].questions[1].also", keys => {
+    keys[red].questions[1].also = ["A", "C", "D", "AB"]
+  })
+
+  class.expect_refusal("versions[0]", keys => {
+    for i, answer in ["A", "B", "D", "AD"] { keys[blue].questions[i].also = [answer] }
+  })
+}
+
+fn send_keys_as_others(class: Class) {
+  var keys = copy class.keys
+  keys[red].questions[2].correct = "C"
+  (assistant, outsider) = (new_assistant(class.ann, class.course, "una").0, sign_up("vic"))
+  before = class.shown()
+  for preview in [false, true] {
+    (path, body) = ("{class.exam}/keys", body_of(keys, preview))
+    expect assistant.put(path, body).status() == 403 and outsider.put(path, body).status() == 404
+    expect class.scanner.put(path, body).status() == class.scanner.get(class.exam).status() == 401
+  }
+
+  expect class.shown() == before
+}
+
+test "a teacher corrects an exam several times over, and nobody else can" {
+  with_server(() => {
+    var class = new_class()
+    preview_and_correct_an_answer(edit class)
+    accept_other_answers(edit class)
+    drop_a_question(edit class)
+    settle_and_change_points(edit class)
+    send_bad_keys(class)
+    send_keys_as_others(class)
+  })
+}
