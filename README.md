@@ -125,6 +125,8 @@ as the list of sheets shows it.
 
 With `"preview": true` beside `versions`, the reply is the same, but nothing is saved.
 
+A batch that arrives during a correction waits for it, and is graded by the new keys.
+
 ## Limits
 
 - A weak student's sheet can be detected as the wrong version. There's no warning, but the teacher

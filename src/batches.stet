@@ -39,6 +39,23 @@ pub type Batch { exam_id: Text, exam: Exam, pub readonly uploads: List<Upload> }
     upload.outcome.is_right_for(@exam) and upload.outcome is not :settled(_, _)
   }
 
+// The batch as it would have been assessed against `exam`, if that's its own exam with corrected
+// keys. Otherwise it's left as it is.
+pub fn Batch.regraded(take self, exam_id: Str, exam: Exam) -> Batch {
+  claim result.exam_id == @exam_id and result.exam == if exam_id == @exam_id { exam } else { @exam }
+  claim result.uploads.size == @uploads.size and every i, upload in result.uploads {
+    spec was = @uploads[i]
+    upload.id == was.id
+      and upload.file_name == was.file_name
+      and upload.outcome.scan() == was.outcome.scan()
+      and if was.outcome is :unreadable(_) { upload.outcome == was.outcome }
+  }
+
+  if exam_id != @exam_id or exam == @exam { return self }
+  uploads = @uploads.map(upload => Upload { ..upload, outcome: upload.outcome.regraded(exam) })
+  Batch { exam_id, exam, uploads }
+}
+
 // It has no version or score, and only the teacher's has a status.
 pub data Receipt is Json {
   id: Text,
@@ -74,9 +91,10 @@ fn submit(caller: SignedIn<Text>, request: Request, course: Str, body: http.Body
     60s,
     max_per_tenant: max_descriptors_per_sender,
     () => attachments.create_many(by, teacher, folder, contents, database, (state, tx, files) => {
-      // The caller may have lost access since the read.
+      // Since the read, the caller may have lost access, or the keys may have been corrected.
       uploader = access.uploader(state, tx.members, caller, course)
-      save(edit state, uploader, batch, files, tx.now)
+      (current_id, current) = uploader.exam_named(state, exam_name)
+      save(edit state, uploader, batch.regraded(current_id, current), files, tx.now)
     }),
   )
 

@@ -1,4 +1,5 @@
-import server/scenarios { Reply, TestClient, kill, start }
+import tasks
+import server/scenarios { Reply, TestClient, kill, power_loss, start }
 import ./helpers { add_course, new_assistant, new_scanner, sheet, sign_up, upload, with_server }
 
 with scenarios
@@ -257,5 +258,71 @@ test "a teacher corrects an exam several times over, and nobody else can" {
     settle_and_change_points(edit class)
     send_bad_keys(class)
     send_keys_as_others(class)
+  })
+}
+
+// With `only: []` there are no faults, and just the order of the server's tasks changes.
+test "batches that race corrections are all taken, and end up graded by the last keys" {
+  set_time_limit(2m)
+  with_server(() => {
+    class = new_class()
+    statuses = simulate(only: [], () => tasks.map_index(3, task => {
+      if task == 0 {
+        var keys = copy class.keys
+        return ["D", "C", "D"].map(answer => {
+          keys[red].questions[2].correct = answer
+          class.ann.put("{class.exam}/keys", body_of(keys)).status()
+        })
+      }
+
+      [0, 1].map(i => {
+        files = [file_of("x{task}{i}", "A B D AD"), file_of("y{task}{i}", "A D C -")]
+        upload(class.scanner, class.course, files + [file_of("z{task}{i}", "A")], exam: "Test")
+          .status()
+      })
+    }))
+
+    expect statuses.all(sent => sent.all(status => status == 200))
+    spreadsheet = class.ann.get("{class.exam}/grades.csv").body
+    for batch in ["10", "11", "20", "21"] {
+      expect spreadsheet.contains("x{batch},graded,red,5.00,")
+      expect spreadsheet.contains("y{batch},ambiguous,")
+      expect spreadsheet.contains("z{batch},unreadable,")
+    }
+  })
+}
+
+test "a sheet that's settled or deleted during a correction stays so" {
+  with_server(() => {
+    var class = new_class()
+    class.keys[red].questions[2].correct = "D"
+    statuses = simulate(only: [], () => tasks.map_index(3, task => match task {
+      0 => class.send_keys().status()
+      1 => class.settle("di", "red").status()
+      else => class.ann.delete(class.paths["al"]).status()
+    }))
+
+    expect statuses == [200, 200, 204]
+    expect class.standing("di") == "settled red 1.00"
+    expect class.ann.get(class.paths["al"]).status() == 404
+  })
+}
+
+// `simulate` runs this many times, with a crash, a power loss or a disk fault at each write in
+// turn.
+test "whatever fails, a correction leaves the old keys and grades, or the new ones" {
+  set_time_limit(5m)
+  with_server(() => {
+    var class = new_class()
+    class.keys[red].questions[2].correct = "D"
+    before = class.shown()
+    first = simulate(() => class.send_keys())
+    left = class.shown()
+
+    expect class.send_keys().status() == 200
+    power_loss()
+    start([])
+    expect class.standing("al") == "graded red 5.00"
+    expect left == class.shown() or (left == before and first.end is not :status(200))
   })
 }

@@ -71,11 +71,14 @@ spec fn holds(state: State, course: Str, exam_id: Str, exam: Exam) -> Bool {
 }
 
 // This checks an uploader, and assesses and saves their files, as `batches.submit` does. It does so
-// in two states, whose exams have other keys and whose sheets have other grades. Anyone but the
-// course's teacher gets the same receipts from both.
+// in two states, whose exams have other keys and whose sheets have other grades. In each, the keys
+// may be corrected between the assessing and the saving. Anyone but the course's teacher gets the
+// same receipts from both.
 pub fn a_receipt_hides_keys_and_grades(
   edit a: State,
   edit b: State,
+  earlier_a: Exam,
+  earlier_b: Exam,
   exam_a: Exam,
   exam_b: Exam,
   everyone: Members,
@@ -88,14 +91,15 @@ pub fn a_receipt_hides_keys_and_grades(
 ) -> ProofOnly<Bool> {
   proved require identical(a.courses, b.courses), not a.is_teacher(caller.id, course)
   proved require look_alike(exam_a, exam_b), have_same_ids(a, b), stored.size == files.size
+  proved require exam_a.has_layout_of(earlier_a), exam_b.has_layout_of(earlier_b)
   proved require holds(a, course, exam_id, exam_a), holds(b, course, exam_id, exam_b)
   claim succeeds and result
 
   // `an_upload_is_refused_alike` covers those who are refused.
   in_a = access.uploader(a, everyone, caller, course) catch _ { return proof_only(true) }
   in_b = access.uploader(b, everyone, caller, course)
-  batch_a = batches.assess_all(exam_id, exam_a, files)
-  batch_b = batches.assess_all(exam_id, exam_b, files)
+  batch_a = batches.assess_all(exam_id, earlier_a, files).regraded(exam_id, exam_a)
+  batch_b = batches.assess_all(exam_id, earlier_b, files).regraded(exam_id, exam_b)
   prove every i in 0..files.size { batch_a.uploads[i].id == batch_b.uploads[i].id }
 
   first = batches.save(edit a, in_a, batch_a, stored, now)
