@@ -12,8 +12,19 @@ import ./results { SheetView, view }
 import ./state { Sheet, State, database }
 
 pub fn add_routes(edit router: http.Router<Text>) {
-  // Regrading an exam's 10,000 sheets can take longer than an ordinary change is allowed.
-  router.with(http.Options { max_body: 2 << 20, time_limit: 120s }, group => {
+  options = http.Options {
+    max_body: exam_form.max_body,
+
+    // Regrading 10,000 sheets takes seconds. A request may use 40 times `cpu` in all, so this lets
+    // it compute for the whole of its time limit.
+    time_limit: 120s,
+    cpu: 3s,
+
+    // The reply can run to hundreds of megabytes, if they all tie between versions with long names.
+    memory: 2 << 30,
+  }
+
+  router.with(options, group => {
     group.write("PUT /courses/:course/exams/:exam_id/keys", correct)
   })
 }

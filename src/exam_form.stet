@@ -25,6 +25,9 @@ pub data VersionForm is Json { name: Name, questions: QuestionForms }
 pub type VersionForms = List<VersionForm>
   where 2 <= it.size <= max_versions, "must have 2 to 26 versions"
 
+// The largest exam's keys take a little over 2 MiB, or about 5 if they're indented.
+pub const max_body = 8 << 20
+
 pub data ExamForm is Json { name: Name, options: OptionCount, versions: VersionForms }
 
 // Fails with a 400 that names the field at fault.

@@ -10,7 +10,7 @@ import ./exam_form { ExamForm, Summary, VersionForm, summary }
 import ./state { database }
 
 pub fn add_routes(edit router: http.Router<Text>) {
-  router.with(http.Options { max_body: 2 << 20 }, group => {
+  router.with(http.Options { max_body: exam_form.max_body }, group => {
     group.write("POST /courses/:course/exams", create)
   })
 

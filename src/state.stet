@@ -75,14 +75,15 @@ fn is_scanner(everyone: Members, user_id: Str, course: Str) -> Bool {
   api_keys.list(everyone, :team(course)).any(key => key.id == key_id)
 }
 
-// Whether a sheet is still there, is right for the corrected exam, and is settled as it was.
+// Whether a sheet is still there, is settled as it was, and is right for the corrected exam. If it
+// has changed, the rule on every changed sheet tests that last part, which is too slow to do twice.
 fn is_regraded(before: State, after: State, key: (Text, Text, Text), corrected: Exam) -> Bool {
   reader = private_rows.read_as(key.0)
   (some(earlier), some(later)) = (before.sheets.get(key), after.sheets.get(key)) else return false
   earlier.read(reader) is some(was)
     and later.read(reader) is some(sheet)
-    and sheet.outcome.is_right_for(corrected)
     and sheet.outcome.settled_version() == was.outcome.settled_version()
+    and (sheet.outcome != was.outcome or sheet.outcome.is_right_for(corrected))
 }
 
 // Every saved sheet has an exam, and its outcome follows from that exam's keys.

@@ -142,7 +142,7 @@ fn may_correct(was: Outcome, new: Outcome?) -> Bool {
 
 test "a correction keeps and regrades every sheet, and settles none differently" {
   expect may_correct(graded(1), graded(2)) and may_correct(settled(1), settled(1))
-  expect not may_correct(graded(1), graded(1))
+  expect not may_correct(graded(1), each(graded(1), graded(0)))
   expect not may_correct(each(graded(1), unreadable("s1")), none)
   expect not may_correct(settled(1), each(settled(0), tied()))
   expect not may_correct(tied(), settled(0))
