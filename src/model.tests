@@ -7,28 +7,71 @@ import ./helpers { add_course, new_assistant, new_scanner, sign_up, upload, with
 
 with scenarios
 
-// Each question is its correct letters and its worth in hundredths. Most shares don't divide
-// evenly.
-data Key { name: Text, questions: List<(Text, Int)> }
+// The first answer is the correct one, and `worth` is in hundredths.
+data Asked { answers: List<Text>, worth: Int, is_dropped: Bool = false }
+data Key { name: Text, questions: List<Asked> }
 
-const keys: List<Key> = [
-  Key { name: "red", questions: [("A", 100), ("BCD", 200), ("AC", 5)] },
-  Key { name: "green", questions: [("ABC", 200), ("BD", 5), ("D", 100)] },
-  Key { name: "blue", questions: [("CD", 5), ("A", 100), ("ABD", 200)] },
-  Key { name: "gold", questions: [("B", 100), ("AC", 5), ("BCD", 200)] },
+fn key_of(name: Str, questions: [(Str, Int)]) -> Key {
+  Key { name, questions: questions.map(((correct, worth)) => Asked { answers: [correct], worth }) }
+}
+
+// Most shares don't divide evenly.
+const first_keys: List<Key> = [
+  key_of("red", [("A", 100), ("BCD", 200), ("AC", 5)]),
+  key_of("green", [("ABC", 200), ("BD", 5), ("D", 100)]),
+  key_of("blue", [("CD", 5), ("A", 100), ("ABD", 200)]),
+  key_of("gold", [("B", 100), ("AC", 5), ("BCD", 200)]),
 ]
+
+fn letters_in_both(a: Str, b: Str) -> Int { a.bytes.count(letter => b.bytes.has(letter)) }
+
+fn Key.maximum(self) -> Int {
+  @questions.filter(it => not it.is_dropped).sum(it => it.worth)
+}
+
+// The positions of the keys that agree most with the letters that are marked on each question.
+fn best_keys(keys: [Key], marked: [Text]) -> List<Int> {
+  agreements = keys.map(key => [0, 1, 2].sum(at => {
+    key.questions[at].answers.map(answer => letters_in_both(marked[at], answer)).sorted().last()
+      else panic("a question has an answer")
+  }))
+
+  var best = List<Int>()
+  for at, agreement in agreements {
+    if agreement == agreements.max() { best.push(at) }
+  }
+
+  best
+}
+
+fn are_acceptable(keys: [Key]) -> Bool {
+  every at, key in keys {
+    key.maximum() > 0
+      and key.maximum() == keys[0].maximum()
+      and key.questions.all(it => not it.answers.has(""))
+      and key.questions.all(
+        it => Set.of(it.answers).size == it.answers.size and it.answers.size <= 4
+      )
+      and best_keys(keys, key.questions.map(it => it.answers[0])) == [at]
+  }
+}
 
 fn points(hundredths: Int) -> Text { "{hundredths / 100}.{(hundredths % 100).zero_pad(2)}" }
 
-fn exam_json() -> Text {
+fn versions_json(keys: [Key]) -> Text {
   versions = keys.map(key => {
     questions = key.questions.map(
-      ((correct, worth)) => "\{\"correct\":\"{correct}\",\"points\":{points(worth)}}"
+      it => json.object()
+        .put("correct", it.answers[0])
+        .put("points", Points.units(it.worth))
+        .put("also", copy it.answers[1..])
+        .put("dropped", it.is_dropped)
+        .finish()
     )
     "\{\"name\":\"{key.name}\",\"questions\":[{questions.join(",")}]}"
   })
 
-  "\{\"name\":\"Quiz\",\"options\":4,\"versions\":[{versions.join(",")}]}"
+  "[{versions.join(",")}]"
 }
 
 // With so few of each, the same file is often sent twice.
@@ -53,41 +96,39 @@ fn File.content(self) -> Text {
   "student: {@student.name}\n{rows.join("\n")}"
 }
 
-fn File.right_marks(self, key: Key, at: Int) -> Int {
-  @rows[at].letters.bytes.count(letter => key.questions[at].0.bytes.has(letter))
-}
-
-fn File.best_keys(self) -> List<Key> {
-  agreements = keys.map(key => [0, 1, 2].sum(at => @right_marks(key, at)))
-  var best = List<Key>()
-  for at, key in keys {
-    if agreements[at] == agreements.max() { best.push(key) }
-  }
-
-  best
-}
-
 fn File.total(self, key: Key) -> Int {
   [0, 1, 2].sum(at => {
-    (correct, worth) = key.questions[at]
-    right = @right_marks(key, at)
-    wrong = @rows[at].letters.size - right
-    worth * max(right - wrong, 0) / correct.size
+    Asked { answers, worth, is_dropped } = key.questions[at]
+    if is_dropped { return 0 }
+
+    marked = @rows[at].letters
+    credits = answers.map(answer => {
+      right = letters_in_both(marked, answer)
+      wrong = marked.size - right
+      worth * max(right - wrong, 0) / answer.size
+    })
+
+    credits.max() else panic("a question has an answer")
   })
 }
 
-data Saved { id: Text, file: File, settled_as: Key? = none }
+// No grade is kept, so each is worked out afresh from the current keys.
+data Saved { id: Text, file: File, settled_as: KeyIndex? = none }
+
+fn Saved.best_keys(self, keys: [Key]) -> List<Int> {
+  best_keys(keys, @file.rows.map(row => "{row.letters}"))
+}
 
 // The columns that the lists and the spreadsheet share.
 data Line is csv.Csv { student: Text, status: Text, version: Text, total: Text, file: Text }
 
-fn Saved.line(self) -> Line {
+fn Saved.line(self, keys: [Key]) -> Line {
   (status, key): (Str, Key?) = if @file.is_torn {
     ("unreadable", none)
   } else if @settled_as is some(chosen) {
-    ("settled", chosen)
-  } else if @file.best_keys() is [only] {
-    ("graded", only)
+    ("settled", keys[chosen])
+  } else if @best_keys(keys) is [only] {
+    ("graded", keys[only])
   } else {
     ("ambiguous", none)
   }
@@ -111,32 +152,48 @@ data Listed is Json {
   status: Text,
   version: Text = "",
   total: Points?,
+  tied: List<Text> = [],
+}
+
+fn Saved.listed(self, keys: [Key]) -> Listed {
+  Line { student, status, version, total, file } = @line(keys)
+  tied: List<Text> = if status == "ambiguous" {
+    @best_keys(keys).map(at => keys[at].name)
+  } else {
+    []
+  }
+
+  Listed {
+    id: @id,
+    file_name: file,
+    student,
+    status,
+    version,
+    total: json.try_decode<Points>(total),
+    tied,
+  }
 }
 
 data Page is Json { sheets: List<Listed>, next: Text? }
 
 // Reads a list two sheets at a time, and returns them in order of id.
-fn read_list(teacher: TestClient, path: Str) -> List<(Text, Line)> {
-  var lines = List<(Text, Line)>(), from = ""
+fn read_list(teacher: TestClient, path: Str) -> List<Listed> {
+  var sheets = List<Listed>(), from = ""
   loop {
     page = json.decode<Page>(teacher.get("{path}?limit=2&from={from}").body)
-    for Listed { id, file_name, student, status, version, total } in page.sheets {
-      lines.push(
-        (id, Line { student, status, version, total: total?.text() else "", file: file_name })
-      )
-    }
-
-    from = page.next else return lines.sorted_by(((id, _)) => id[..])
+    sheets.extend(page.sheets)
+    from = page.next else return sheets.sorted_by(sheet => sheet.id[..])
   }
 }
 
-fn expect_to_show(teacher: TestClient, exam: Str, model: [Saved]) {
-  lines = model.map(saved => (saved.id, saved.line())).sorted_by(((id, _)) => id[..])
-  expect read_list(teacher, "{exam}/sheets") == lines
-  expect read_list(teacher, "{exam}/review") == lines.filter(((_, line)) => line.total == "")
+fn expect_to_show(teacher: TestClient, exam: Str, keys: [Key], model: [Saved]) {
+  sheets = model.map(saved => saved.listed(keys)).sorted_by(sheet => sheet.id[..])
+  expect read_list(teacher, "{exam}/sheets") == sheets
+  expect read_list(teacher, "{exam}/review") == sheets.filter(sheet => sheet.total is none)
+  expect teacher.get(exam).json_at("maximum") == points(keys[0].maximum())
 
   rows = csv.decode<Line>(teacher.get("{exam}/grades.csv").body, ',')
-  expect rows.map(row => "{row}").sorted() == lines.map(((_, line)) => "{line}").sorted()
+  expect rows.map(row => "{row}").sorted() == model.map(saved => "{saved.line(keys)}").sorted()
 
   for saved in model {
     expect teacher.get("{exam}/sheets/{saved.id}/file").body == saved.file.content()
@@ -147,12 +204,73 @@ type Sender = teacher | assistant | scanner
 type Files = List<File> where 1 <= it.size <= 4
 type KeyIndex = Int where 0 <= it < 4
 
+type QuestionIndex = Int where 0 <= it < 3
+
+// Some edits give keys that are refused. The last two go by one of red's questions, and also change
+// those in the other versions that are worth as much.
+type Edit =
+  | replace_answers(KeyIndex, QuestionIndex, Row)
+  | add_answer(KeyIndex, QuestionIndex, Row)
+  | drop_in_one(KeyIndex, QuestionIndex)
+  | drop_or_restore(QuestionIndex)
+  | add_points(QuestionIndex, hundredths: u8)
+
+type Edits = List<Edit> where it.size <= 4
+
+fn apply(edit keys: List<Key>, change: Edit) {
+  match change {
+    :replace_answers(key, at, row) => keys[key].questions[at].answers = [row.letters]
+    :add_answer(key, at, row) => keys[key].questions[at].answers.push(row.letters)
+    :drop_in_one(key, at) => keys[key].questions[at].is_dropped = true
+    :drop_or_restore(at) => edit_alike(edit keys, at, it => it.is_dropped = not it.is_dropped)
+    :add_points(at, hundredths) => edit_alike(edit keys, at, it => it.worth += hundredths)
+  }
+}
+
+fn edit_alike(edit keys: List<Key>, at: QuestionIndex, change: fn(edit Asked)) {
+  worth = keys[0].questions[at].worth
+  for edit key in keys {
+    for edit question in key.questions {
+      if question.worth == worth { change(edit question) }
+    }
+  }
+}
+
+data Change is Json { before: Listed, after: Listed }
+data Report is Json { maximum: Points, changes: List<Change> }
+
+fn correct(
+  teacher: TestClient,
+  exam: Str,
+  edits: [Edit],
+  preview: Bool,
+  edit keys: List<Key>,
+  model: [Saved],
+) {
+  var new_keys = copy keys
+  for change in edits { apply(edit new_keys, change) }
+  body = "\{\"preview\":{preview},\"versions\":{versions_json(new_keys)}}"
+  reply = teacher.put("{exam}/keys", body)
+  expect reply.status() == if are_acceptable(new_keys) { 200 } else { 400 }
+  if not are_acceptable(new_keys) { return }
+
+  changes = model
+    .sorted_by(saved => (saved.file.student.name, saved.id[..]))
+    .map(saved => Change { before: saved.listed(keys), after: saved.listed(new_keys) })
+    .filter(change => change.before != change.after)
+  expect json.decode<Report>(reply.body)
+    == Report { maximum: Points.units(new_keys[0].maximum()), changes }
+  if not preview { keys = new_keys }
+}
+
 // `sheet` picks one of the saved sheets, and `resend` sends them all again.
 type Action =
   | send(Sender, Files)
   | resend(Sender)
   | settle(sheet: u8, key: KeyIndex)
   | delete(sheet: u8)
+  | correct(Edits)
+  | preview(Edits)
   | lose_power
 
 type Actions = List<Action> where it.size <= 10
@@ -177,10 +295,11 @@ test "the server agrees with a plain list of sheets" (first: Files, actions: Act
   with_server(() => {
     ann = sign_up("ann")
     course = add_course(ann)
-    exam = "{course}/exams/{ann.post("{course}/exams", exam_json()).text_at("id")}"
+    form = "\{\"name\":\"Quiz\",\"options\":4,\"versions\":{versions_json(first_keys)}}"
+    exam = "{course}/exams/{ann.post("{course}/exams", form).text_at("id")}"
     senders = [ann, new_assistant(ann, course, "tom").0, new_scanner(ann, course).0]
 
-    var model = List<Saved>()
+    var keys = copy first_keys, model = List<Saved>()
     for action in [Action.send(:teacher, first)] + actions {
       match action {
         :send(sender, files) => send(senders[Int(sender)], course, files, edit model)
@@ -192,19 +311,21 @@ test "the server agrees with a plain list of sheets" (first: Files, actions: Act
           choice = json.object().put("version", keys[key].name).finish()
           status = ann.put("{exam}/sheets/{saved.id}/version", choice).status()
           expect status == if saved.file.is_torn { 409 } else { 200 }
-          if not saved.file.is_torn { saved.settled_as = keys[key] }
+          if not saved.file.is_torn { saved.settled_as = key }
         }
         :delete(sheet) => if not model.is_empty() {
           removed = model.remove(Int(sheet) % model.size)
           expect ann.delete("{exam}/sheets/{removed.id}").status() == 204
         }
+        :correct(edits) => correct(ann, exam, edits, preview: false, edit keys, model)
+        :preview(edits) => correct(ann, exam, edits, preview: true, edit keys, model)
         :lose_power => {
           power_loss()
           start([])
         }
       }
 
-      expect_to_show(ann, exam, model)
+      expect_to_show(ann, exam, keys, model)
     }
   })
 }
