@@ -34,6 +34,8 @@ pub fn teacher(state: State, user_id: Str, course: Str) -> Teacher {
 
 pub fn Teacher.open<T: Copy>(self, stored: Private<T>) -> T { open(@reader, stored) }
 
+pub fn Teacher.course_id(self) -> Str { @reader.owner }
+
 pub fn Teacher.course(self, state: State) -> Course {
   error.found(state.courses.get(@reader.owner))
 }

@@ -63,6 +63,14 @@ pub fn Exam.has_layout_of(self, other: Exam) -> Bool {
 // Versions are named by their positions in `Exam.versions`.
 pub type Detection = version(Size) | tie(List<Size>)
 
+// Whether the version is the one that's detected, or one of those that tie.
+spec fn Detection.names(self, at: Int) -> Bool {
+  match self {
+    :version(found) => found == at
+    :tie(tied) => any leader in tied { leader == at }
+  }
+}
+
 pub fn Exam.detect(self, marks: [Bubbles]) -> Detection {
   require marks.size == @question_count
   claim if result is :version(found) {
@@ -122,6 +130,12 @@ pub proof fn a_perfect_sheet_gets_no_other_key(exam: Exam, own: Size, marks: [Bu
   require own < exam.versions.size, marks.size == exam.question_count
   require every i, row in marks { exam.versions[own].questions[i].answers().has(row) }
   claim if exam.detect(marks) is :version(found) { found == own }
+
+  prove every version in exam.versions {
+    every i, row in marks {
+      version.questions[i].agreement(row) <= exam.versions[own].questions[i].agreement(row)
+    }
+  }
 }
 
 // Only a student who got everything right earns the maximum, and they always do, whatever they
@@ -144,5 +158,21 @@ pub proof fn only_answers_count_for_detection(a: Exam, b: Exam, marks: [Bubbles]
     }
   }
 
-  claim a.detect(marks) == b.detect(marks)
+  claim every at in 0..a.versions.size { a.detect(marks).names(at) == b.detect(marks).names(at) }
+
+  prove every at in 0..a.versions.size {
+    a.versions[at].agreement(marks) == b.versions[at].agreement(marks)
+  } by {
+    same_answers_agree_alike(a.versions[at], b.versions[at], marks)
+  }
+}
+
+proof fn same_answers_agree_alike(a: Version, b: Version, marks: [Bubbles]) {
+  require a.questions.size == marks.size, b.questions.size == marks.size
+  require every i, question in a.questions { question.answers() == b.questions[i].answers() }
+  claim a.agreement(marks) == b.agreement(marks)
+
+  prove every i in 0..marks.size {
+    a.questions[i].agreement(marks[i]) == b.questions[i].agreement(marks[i])
+  }
 }

@@ -32,6 +32,16 @@ pub data ExamForm is Json { name: Name, options: OptionCount, versions: VersionF
 
 // Fails with a 400 that names the field at fault.
 pub fn ExamForm.to_exam(self) -> Exam {
+  claim if succeeds {
+    result.name == @name
+      and result.options == @options
+      and result.versions.size == @versions.size
+      and every at, version in result.versions {
+        version.name == @versions[at].name
+          and version.questions.size == @versions[at].questions.size
+      }
+  }
+
   // Whichever version a student is handed, getting everything right has it detected.
   claim if succeeds {
     every own, version in result.versions {
@@ -99,6 +109,10 @@ fn bad_field(field: Str, reason: error.Sentence) -> error.Error {
 }
 
 fn VersionForm.to_version(self, options: OptionCount, field: Str) -> Version {
+  claim if succeeds {
+    result.name == @name and result.questions.size == @questions.size
+  }
+
   var questions = List<Question>()
   for at, form in @questions {
     questions.push(form.to_question(options, "{field}.questions[{at}]"))

@@ -82,6 +82,8 @@ pub proof fn earlier_keys_leave_no_trace(exam: Exam, file: [u8], a: Outcome, b: 
 
 // Whether this follows from the sheet's marks and the exam's keys. The store saves no other.
 pub fn Outcome.is_right_for(self, exam: Exam) -> Bool {
+  claim never panics
+  claim terminates
   claim if result and @grade() is some(grade) { 0 <= grade.total <= exam.maximum }
 
   // Nobody is graded by the service against a key that another equals or beats.

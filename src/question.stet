@@ -44,6 +44,8 @@ spec fn options_where(test: fn(Int) -> Bool) -> Int { range_list(0, 32).count(te
 
 // How many of the filled bubbles are in whichever one answer has the most of them.
 pub fn Question.agreement(self, marks: Bubbles) -> Int {
+  claim never panics
+  claim 0 <= result <= 32
   claim every answer in @answers() { right_marks(answer, marks) <= result }
   claim any answer in @answers() { right_marks(answer, marks) == result }
 
@@ -59,6 +61,7 @@ pub fn Question.worth(self) -> Points {
 
 // The most that any one of the question's answers gives, unless it's dropped.
 pub fn Question.credit(self, marks: Bubbles) -> Points {
+  claim never panics
   claim 0 <= result <= @worth() <= @points
   claim (result == @points) == (not @is_dropped and @answers().has(marks))
   claim if @is_dropped or @answers().all(answer => (marks & answer) == 0) { result == 0 }
@@ -108,9 +111,41 @@ pub proof fn marking_every_option_is_not_full_credit(question: Question, options
 pub proof fn a_wrong_mark_never_helps(question: Question, marks: Bubbles, more: Bubbles) {
   require every answer in question.answers() { (more & answer) == 0 }
   claim question.credit(marks | more) <= question.credit(marks)
+
+  prove every answer in question.answers() {
+    credit_by(answer, question.points, marks | more) <= credit_by(answer, question.points, marks)
+  } by {
+    a_wrong_mark_never_helps_an_answer(answer, question.points, marks, more)
+  }
 }
 
 pub proof fn a_right_mark_never_hurts(question: Question, marks: Bubbles, more: Bubbles) {
   require every answer in question.answers() { (more & answer) == more }
   claim question.credit(marks | more) >= question.credit(marks)
+
+  prove every answer in question.answers() {
+    credit_by(answer, question.points, marks | more) >= credit_by(answer, question.points, marks)
+  } by {
+    a_right_mark_never_hurts_an_answer(answer, question.points, marks, more)
+  }
+}
+
+proof fn a_wrong_mark_never_helps_an_answer(
+  answer: Answer,
+  points: QuestionPoints,
+  marks: Bubbles,
+  more: Bubbles,
+) {
+  require (more & answer) == 0
+  claim credit_by(answer, points, marks | more) <= credit_by(answer, points, marks)
+}
+
+proof fn a_right_mark_never_hurts_an_answer(
+  answer: Answer,
+  points: QuestionPoints,
+  marks: Bubbles,
+  more: Bubbles,
+) {
+  require (more & answer) == more
+  claim credit_by(answer, points, marks | more) >= credit_by(answer, points, marks)
 }

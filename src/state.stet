@@ -41,7 +41,7 @@ pub fn sheet_id(exam_id: Str, file_name: Str, content_hash: [u8]) -> Text {
 }
 
 // Whether nothing that came from the upload differs. Only its version and its grade may.
-fn Sheet.is_same_upload(self, other: Sheet) -> Bool {
+pub fn Sheet.is_same_upload(self, other: Sheet) -> Bool {
   @file_name == other.file_name
     and @file == other.file
     and @uploaded_at == other.uploaded_at
@@ -86,7 +86,9 @@ fn is_regraded(before: State, after: State, key: (Text, Text, Text), corrected: 
     and (sheet.outcome != was.outcome or sheet.outcome.is_right_for(corrected))
 }
 
-// Every saved sheet has an exam, and its outcome follows from that exam's keys.
+// Every saved sheet has an exam, and its outcome follows from that exam's keys. `is_right_for` is
+// proved to return, so the `if` here leaves no sheet out, and only saves the prover showing it
+// again.
 spec fn State.is_rightly_graded(self) -> Bool {
   every key: (Text, Text, Text) {
     if @sheets.row(key) is some(stored) {
@@ -94,7 +96,7 @@ spec fn State.is_rightly_graded(self) -> Bool {
       stored.read(reader) is some(sheet)
         and @exams.row((key.0, key.1)) is some(stored_exam)
         and stored_exam.read(reader) is some(exam)
-        and sheet.outcome.is_right_for(exam)
+        and if sheet.outcome.is_right_for(exam) returns is_right { is_right }
     }
   }
 }
