@@ -162,17 +162,5 @@ pub proof fn only_answers_count_for_detection(a: Exam, b: Exam, marks: [Bubbles]
 
   prove every at in 0..a.versions.size {
     a.versions[at].agreement(marks) == b.versions[at].agreement(marks)
-  } by {
-    same_answers_agree_alike(a.versions[at], b.versions[at], marks)
-  }
-}
-
-proof fn same_answers_agree_alike(a: Version, b: Version, marks: [Bubbles]) {
-  require a.questions.size == marks.size, b.questions.size == marks.size
-  require every i, question in a.questions { question.answers() == b.questions[i].answers() }
-  claim a.agreement(marks) == b.agreement(marks)
-
-  prove every i in 0..marks.size {
-    a.questions[i].agreement(marks[i]) == b.questions[i].agreement(marks[i])
   }
 }
