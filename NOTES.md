@@ -39,6 +39,7 @@ None.
 - Only the teacher can correct an exam's keys. Keys that a new exam would be refused for are refused
   then too. The exam keeps its id, name and options, and its versions keep their names, order and
   number of questions.
+- A request that saves or corrects an exam can have 8 MiB.
 - A batch that arrives during a correction isn't refused because of it, and ends up graded by the
   new keys.
 - An exam's name is unique in its course, and a batch has to spell it exactly. Names and students'

@@ -3,7 +3,8 @@
 An HTTP service that grades scanned answer sheets. A teacher saves an exam's shuffled key versions,
 and an assistant or the scanner station uploads batches of sheets. The service works out each
 sheet's version from its marks, and grades it, with partial credit on multi-select questions. A
-sheet on which versions tie, or that can't be read, is held for review.
+sheet on which versions tie, or that can't be read, is held for review. The teacher can correct the
+keys afterward, and is told whose grades changed.
 
 ## Running it
 
@@ -131,6 +132,11 @@ A batch that arrives during a correction waits for it, and is graded by the new 
 
 - A weak student's sheet can be detected as the wrong version. There's no warning, but the teacher
   can settle it as the right one.
+- A settled sheet can be given another version, but only goes back to being detected if it's
+  deleted and uploaded again.
+- Every other write on the server waits while a correction is saved. That takes two or three seconds
+  for the largest exam with 10,000 sheets. A preview holds up none of them.
+- Once an exam uses `also` or `dropped`, a release from before those fields won't open the data.
 - Two files with the same name and contents are one sheet. The second changes nothing, and its
   receipt says `is_repeat`. So have a scanner give each file its own name.
 - An assistant or a scanner can confirm an exact guess at a student's file, by `is_repeat`.
@@ -148,27 +154,43 @@ the request.
   the id out of the first line, and which problem is reported, are only tested.
 - A detected version agrees with the marks more than every other does. Otherwise the sheet ties,
   the tie lists just the versions that agree most, and the service doesn't grade it.
-- A blank sheet always ties, and a perfect one is never detected as another version. A new exam is
-  accepted only after a check that no perfect sheet would tie. Which exams pass is only tested.
+- Only the answers count for detection, so dropping a question or changing its points never moves a
+  sheet to another version.
+- A blank sheet always ties, and one with a right answer to every question is never detected as
+  another version. Keys are accepted only after a check that a sheet with one version's `correct`
+  answers is detected as that version. Which keys pass is only tested.
 - A question's credit is exactly as described above, and lies between zero and its points. It's full
-  only if just the correct options are marked, so marking everything earns it only if everything is
-  correct. A wrong mark never raises it, and a right one never lowers it.
-- A total is the sum of the credits. It's never above the exam's maximum, and just a perfect sheet
-  earns that.
+  only if the marks are just one of its answers, so marking everything earns it only if that's an
+  answer. A mark that's in none of the answers never raises it, and one that's in all of them never
+  lowers it. A dropped question earns nothing.
+- A total is the sum of the credits. It's never above the exam's maximum, and a sheet earns that just
+  if it has a right answer to every question that isn't dropped.
 - Every readable sheet can be settled, and no other. It keeps its student and marks, and is graded
   against the version that's given. Finding that version by its name is only tested.
 
 **Saving a batch** is proved to give each file a receipt and a row. A new row has that file's own
 name, student, marks and grade. A repeat adds nothing, and no earlier sheet changes. Taking the
-files out of the request is only tested.
+files out of the request is only tested, and so is that a correction never has a batch refused.
+
+**A correction** is proved to:
+
+- Leave the exam that saving the same keys afresh would make, and report that exam's maximum.
+- Give each sheet the grade or tie that its file would get if it were uploaded to that exam, and
+  settled alike. No other exam or sheet changes.
+- Be saved in at most one write, and in none if it's a preview. A refused one changes nothing.
+
+Which corrections are refused, the list of `changes`, and that a preview gets the same reply are only
+tested.
 
 **Saved data** is proved to keep these rules, whichever route changes it. They're also checked at
 each change.
 
 - Every saved sheet has an exam, and its grade or tie follows from its marks and that exam's keys.
-- A saved sheet's file, student and marks never change, and nor does an exam.
+- A saved sheet's file, student and marks never change. Nor do an exam's name and options, or its
+  versions' names, order and number of questions.
+- A change to an exam's keys loses no sheet, settles none, and changes no settled version.
 - No sheet is added as `settled`, and only the teacher changes or deletes one.
-- Only its teacher changes a course or its assistants, or adds or removes its exams.
+- Only its teacher changes a course or its assistants, or adds, corrects or removes its exams.
 
 These are only checked at run time, on every change: only a course's uploaders add sheets, a new
 sheet's id comes from the file that's stored with it, and the limits on courses, exams, assistants
@@ -182,7 +204,7 @@ and sheets.
 - Neither check's refusal depends on any exam or sheet, and an exam's entry in the list doesn't
   depend on its correct answers.
 - Nobody's receipts but the teacher's depend on the correct answers, or on any sheet's version, tie
-  or grade. They do show which files were sent before.
+  or grade, even if the keys are corrected meanwhile. They do show which files were sent before.
 
 Those proofs stop short of the handlers. That each one makes the right check of its real caller, and
 sends nothing more, is only tested: every route but those for signing in and out is tried as an
@@ -196,5 +218,6 @@ refusal hides which names are taken, that guesses are slowed down, and that the 
 logged or saved.
 
 **Also only tested:** reading an exam from JSON, the limits on a request, what the teacher is shown
-in the lists and the spreadsheet (against a plain list of sheets), that batches survive crashes,
-races and retries, and that many at once don't use up the server's open files.
+in the lists and the spreadsheet (against a plain list of sheets), that batches and corrections
+survive crashes, races and retries, and that many batches at once don't use up the server's open
+files.
