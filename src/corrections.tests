@@ -292,6 +292,21 @@ test "batches that race corrections are all taken, and end up graded by the last
   })
 }
 
+// This one is short, so that it's tried in more orders.
+test "a batch that races one correction is graded by the new keys" {
+  with_server(() => {
+    var class = new_class()
+    class.keys[red].questions[2].correct = "D"
+    replies = simulate(only: [], () => tasks.map_index(2, task => {
+      if task == 0 { return class.send_keys() }
+      upload(class.scanner, class.course, [file_of("gus", "A B D AD")], exam: "Test")
+    }))
+
+    expect replies.all(reply => reply.status() == 200)
+    expect class.ann.get("{class.exam}/grades.csv").body.contains("gus,graded,red,5.00,")
+  })
+}
+
 test "a sheet that's settled or deleted during a correction stays so" {
   with_server(() => {
     var class = new_class()
