@@ -2,7 +2,10 @@
 
 ## Open questions about the spec
 
-None.
+- **Should a bonus be able to lift a total above the exam's maximum?** The ticket on bonuses adds one
+  to every total and leaves the maximum as it is, but SPEC.md says that a total never exceeds the
+  maximum (rule 3). That rule is kept, so a total stops there: 9.00 out of 10.00 with a bonus of 1.50
+  is 10.00, and not 10.50. The best students may then get less of the bonus, and end up level.
 
 ## What must always hold
 
@@ -10,7 +13,7 @@ None.
    most. If keys tie, it's held as ambiguous, and the service grades it against none of them.
 2. A question never earns less than zero or more than its points, and marking every option doesn't
    earn full credit unless one of its answers is every option.
-3. Nobody's total is above the exam's maximum.
+3. Nobody's total is above the exam's maximum, even with a bonus.
 4. No sheet goes missing. Every file of an accepted batch is graded or held for review, and is kept
    until the teacher deletes it.
 5. Sending a batch again doesn't record its sheets twice.
@@ -22,11 +25,13 @@ None.
 9. While a join code is set, nobody gets an account without it.
 10. The join code never appears in a reply, the log or the saved data.
 11. Every grade, tie and maximum is just what it would be if the exam had been saved with its
-    current keys from the start, and the teacher had settled the same sheets.
+    current keys and bonus from the start, and the teacher had settled the same sheets.
 12. A correction is saved whole or not at all. It never loses a sheet, or changes its file, student,
     marks or settled version.
 13. A preview or a refused correction changes nothing.
 14. Dropping a question never moves a sheet to another version.
+15. A bonus never changes a sheet's version, tie or credits.
+16. Removing a bonus leaves just the grades that there would be if it had never been given.
 
 ## Other rules
 
@@ -36,12 +41,14 @@ None.
 - Versions must have the same number of questions, the same maximum and different names, and each
   needs a question that isn't dropped. An exam is refused if a sheet with just one version's
   `correct` answers wouldn't be detected as that version.
-- Only the teacher can correct an exam's keys. Keys that a new exam would be refused for are refused
-  then too. The exam keeps its id, name and options, and its versions keep their names, order and
-  number of questions.
+- Only the teacher can correct an exam's keys or bonus. Keys that a new exam would be refused for are
+  refused then too. The exam keeps its id, name and options, and its versions keep their names, order
+  and number of questions.
+- A bonus may be more than the exam's maximum. A `bonus` or `versions` that's null gets 400, and
+  isn't taken as left out. A correction with neither gets a 400 that names `versions`.
 - A request that saves or corrects an exam can have 8 MiB.
 - A batch that arrives during a correction isn't refused because of it, and ends up graded by the
-  new keys.
+  new keys and bonus.
 - An exam's name is unique in its course, and a batch has to spell it exactly. Names and students'
   ids have at most 200 bytes.
 - A batch is saved whole or not at all. It's refused if it has no files, over 999 files or 16 MiB, a
