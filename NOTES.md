@@ -44,8 +44,9 @@
 - Only the teacher can correct an exam's keys or bonus. Keys that a new exam would be refused for are
   refused then too. The exam keeps its id, name and options, and its versions keep their names, order
   and number of questions.
-- A bonus may be more than the exam's maximum. A `bonus` or `versions` that's null gets 400, and
-  isn't taken as left out. A correction with neither gets a 400 that names `versions`.
+- A bonus may be more than the exam's maximum. Like `points`, it may be a number in quotes.
+- A `bonus` or `versions` that's null gets 400, and isn't taken as left out. A correction with
+  neither gets a 400 that names `versions`.
 - A request that saves or corrects an exam can have 8 MiB.
 - A batch that arrives during a correction isn't refused because of it, and ends up graded by the
   new keys and bonus.

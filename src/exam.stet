@@ -37,13 +37,16 @@ pub fn Version.agreement(self, marks: [Bubbles]) -> Int {
   agreed
 }
 
-// Every version has the same number of questions and the same maximum.
+pub type Bonus = Points where 0 <= it <= 1_000, "must be 0 to 1000"
+
+// Every version has the same number of questions and the same maximum, which leaves out the bonus.
 pub data Exam {
   name: Name,
   options: OptionCount,
   question_count: Size,
   maximum: Points,
   versions: List<Version>,
+  bonus: Bonus = 0,
 }
   where 2 <= versions.size <= max_versions
     and versions.all(
@@ -110,13 +113,14 @@ pub fn Exam.detect(self, marks: [Bubbles]) -> Detection {
   if leaders is [only] { :version(only) } else { :tie(leaders) }
 }
 
+// The sheet's credits and the bonus, as far as the exam's maximum has room for it.
 pub fn Exam.total(self, version: Size, marks: [Bubbles]) -> Points {
   require version < @versions.size, marks.size == @question_count
-  claim result
-    == range_list(0, marks.size).sum(i => @versions[version].questions[i].credit(marks[i]))
-  claim 0 <= result <= @maximum
+  spec earned = range_list(0, marks.size).sum(i => @versions[version].questions[i].credit(marks[i]))
+  claim result == if earned + @bonus <= @maximum { earned + @bonus } else { @maximum }
+  claim 0 <= earned <= result <= @maximum
 
-  @versions[version].credits(marks).sum()
+  min(@versions[version].credits(marks).sum() + @bonus, @maximum)
 }
 
 // A student who marked nothing, or whose pencil the scanner didn't see, isn't silently given zero.
@@ -138,14 +142,16 @@ pub proof fn a_perfect_sheet_gets_no_other_key(exam: Exam, own: Size, marks: [Bu
   }
 }
 
-// Only a student who got everything right earns the maximum, and they always do, whatever they
-// marked on a dropped question.
+// A student who got everything right always earns the maximum, whatever they marked on a dropped
+// question. Anyone else needs a bonus to reach it.
 pub proof fn just_a_perfect_sheet_earns_the_maximum(exam: Exam, own: Size, marks: [Bubbles]) {
   require own < exam.versions.size, marks.size == exam.question_count
-  claim (exam.total(own, marks) == exam.maximum)
-    == every i, question in exam.versions[own].questions {
-      question.is_dropped or question.answers().has(marks[i])
-    }
+
+  spec is_perfect = every i, question in exam.versions[own].questions {
+    question.is_dropped or question.answers().has(marks[i])
+  }
+
+  claim if is_perfect or exam.bonus == 0 { (exam.total(own, marks) == exam.maximum) == is_perfect }
 }
 
 // Dropping questions, or changing their points, never moves a sheet to another version.

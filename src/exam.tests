@@ -41,6 +41,13 @@ test "a total adds up the credit on each question" {
   expect quiz().total(1, rows("A B CD")) == 0
 }
 
+test "a bonus is added to a total, which stops at the maximum" {
+  lifted = Exam { ..quiz(), bonus: 2.99 }
+  expect lifted.total(1, rows("A B CD")) == 2.99 and lifted.total(0, rows("A C D")) == 5.99
+  expect lifted.total(0, rows(each("A B D", "A B CD"))) == 6
+  expect Exam { ..quiz(), bonus: each(3, 3.01, 1_000) }.total(0, rows("A C D")) == 6
+}
+
 type Row = u32 where it < 16
 
 test "detection matches a count of the letters" (a: Row, b: Row, c: Row) {

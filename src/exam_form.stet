@@ -2,7 +2,7 @@
 import error
 import json { Json }
 import ./bubbles { OptionCount }
-import ./exam { Exam, Name, Version, max_questions, max_versions }
+import ./exam { Bonus, Exam, Name, Version, max_questions, max_versions }
 import ./question { Answer, Points, Question, QuestionPoints, max_other_answers }
 
 pub type OtherAnswerForms = List<Text>
@@ -28,13 +28,19 @@ pub type VersionForms = List<VersionForm>
 // The largest exam's keys take a little over 2 MiB, or about 5 if they're indented.
 pub const max_body = 8 << 20
 
-pub data ExamForm is Json { name: Name, options: OptionCount, versions: VersionForms }
+pub data ExamForm is Json {
+  name: Name,
+  options: OptionCount,
+  versions: VersionForms,
+  bonus: Bonus = 0,
+}
 
 // Fails with a 400 that names the field at fault.
 pub fn ExamForm.to_exam(self) -> Exam {
   claim if succeeds {
     result.name == @name
       and result.options == @options
+      and result.bonus == @bonus
       and result.versions.size == @versions.size
       and every at, version in result.versions {
         version.name == @versions[at].name
@@ -61,7 +67,7 @@ pub fn ExamForm.to_exam(self) -> Exam {
   }
 
   (question_count, maximum) = (versions[0].questions.size, versions[0].maximum())
-  made = Exam { name: @name, options: @options, question_count, maximum, versions }
+  made = Exam { name: @name, options: @options, question_count, maximum, versions, bonus: @bonus }
 
   // If a version's perfect sheet ties, another key agrees at least as much with any sheet. This
   // goes backward so that, of two that are the same, the later one is blamed.
@@ -83,8 +89,12 @@ pub fn corrected(exam: Exam, versions: VersionForms) -> Exam {
 
   // It's the exam that saving these keys afresh would make, so it has passed the same checks.
   claim if succeeds {
-    ExamForm { name: exam.name, options: exam.options, versions }.to_exam() returns afresh
-      and afresh == result
+    ExamForm {
+      name: exam.name,
+      options: exam.options,
+      versions,
+      bonus: exam.bonus,
+    }.to_exam() returns afresh and afresh == result
   }
 
   if versions.size != exam.versions.size {
@@ -101,7 +111,7 @@ pub fn corrected(exam: Exam, versions: VersionForms) -> Exam {
     }
   }
 
-  ExamForm { name: exam.name, options: exam.options, versions }.to_exam()
+  ExamForm { name: exam.name, options: exam.options, versions, bonus: exam.bonus }.to_exam()
 }
 
 fn bad_field(field: Str, reason: error.Sentence) -> error.Error {
@@ -167,7 +177,7 @@ pub fn version_form(version: Version) -> VersionForm {
   VersionForm { name: version.name, questions }
 }
 
-// An exam without its keys.
+// An exam without its keys or its bonus.
 pub data Summary is Json {
   id: Text,
   name: Text,

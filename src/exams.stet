@@ -6,6 +6,7 @@ import server/http { Created, Request, Response, SignedIn }
 import server/private_rows { Private }
 import server/verbs { Verbs }
 import ./access
+import ./exam { Bonus }
 import ./exam_form { ExamForm, Summary, VersionForm, summary }
 import ./state { database }
 
@@ -46,13 +47,18 @@ fn list(caller: SignedIn<Text>, request: Request, course: Str) -> ExamList {
   })
 }
 
-data ExamWithKeys is Json { summary: format.Flat<Summary>, versions: List<VersionForm> }
+data ExamWithKeys is Json {
+  summary: format.Flat<Summary>,
+  bonus: Bonus?,
+  versions: List<VersionForm>,
+}
 
 fn show(caller: SignedIn<Text>, request: Request, course: Str, exam_id: Str) -> ExamWithKeys {
   database.read(request, state => {
     found = access.teacher(state, caller.id, course).exam(state, exam_id)
     ExamWithKeys {
       summary: format.Flat(summary(exam_id, found)),
+      bonus: if found.bonus == 0 { none } else { found.bonus },
       versions: found.versions.map(version => exam_form.version_form(version)),
     }
   })

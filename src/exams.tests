@@ -1,5 +1,5 @@
 import server/scenarios
-import ./helpers { add_course, add_quiz, quiz_json, sign_up, with_server }
+import ./helpers { add_course, add_quiz, bad_bonuses, quiz_json, sign_up, with_bonus, with_server }
 
 with scenarios
 
@@ -18,6 +18,32 @@ test "a teacher can save an exam, read its keys back and delete it" {
 
     expect ann.delete(quiz).status() == 204
     expect ann.get(quiz).status() == 404 and ann.delete(quiz).status() == 404
+  })
+}
+
+test "an exam is shown with its bonus unless that's 0, and is listed without it" {
+  (bonus, shown) = each(("0", ""), ("0.01", "0.01"), ("1000", "1000.00"), (`"2"`, "2.00"))
+  with_server(() => {
+    ann = sign_up("ann")
+    exams = "{add_course(ann)}/exams"
+    id = ann.post(exams, with_bonus(quiz_json("Quiz"), bonus)).text_at("id")
+    reply = ann.get("{exams}/{id}")
+    expect if shown == "" { not reply.contains("bonus") } else { reply.json_at("bonus") == shown }
+    expect ann.get(exams).json_at("exams.0")
+      == `{"id":"?","name":"Quiz","options":4,"question_count":3,"maximum":4.00}`.replace("?", id)
+  })
+}
+
+test "an exam with a bad bonus is refused" {
+  with_server(() => {
+    ann = sign_up("ann")
+    exams = "{add_course(ann)}/exams"
+    for bonus in bad_bonuses {
+      reply = ann.post(exams, with_bonus(quiz_json("Quiz"), bonus))
+      expect reply.status() == 400 and reply.text_at("field") == "bonus"
+    }
+
+    expect ann.get(exams).int_at("exams.size") == 0
   })
 }
 

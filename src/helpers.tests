@@ -52,6 +52,22 @@ pub fn quiz_json(name: Str) -> Text {
   "\{\"name\":{json.quote(name)},\"options\":4,\"versions\":[{versions}]}"
 }
 
+pub const bad_bonuses: List<Text> = [
+  "-1",
+  "-0.01",
+  "0.005",
+  "1000.01",
+  "1e30",
+  `"two"`,
+  "true",
+  "null",
+]
+
+// Adds a bonus, which is any JSON, to the body of a new exam or a correction.
+pub fn with_bonus(body: Str, bonus: Str) -> Text {
+  "\{\"bonus\":{bonus},{body.trim().trim_prefix("\{")}"
+}
+
 // The quiz's versions with their first question dropped, and a second answer to one of red's.
 pub const revised_versions = `
   [{"name":"red","questions":[

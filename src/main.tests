@@ -5,7 +5,7 @@ import server/scenarios { anonymous }
 import server/two_worlds
 import ./helpers {
   new_assistant, new_scanner, add_course, add_quiz, correction_json, log_in, perfect,
-  revised_versions, sheet, sign_up, tied, upload, with_server,
+  revised_versions, sheet, sign_up, tied, upload, with_bonus, with_server,
 }
 
 with scenarios
@@ -24,7 +24,7 @@ fn set_up_customer(name: Str) -> Customer {
   _ = teacher.put("{quiz}/sheets/{batch.text_at("sheets.1.id")}/version", `{"version":"red"}`)
   for preview in [true, false] { _ = teacher.put("{quiz}/keys", correction_json(preview)) }
   revised = "\{\"name\":\"{name}'s retake\",\"options\":4,\"versions\":{revised_versions}}"
-  _ = teacher.post("{course}/exams", revised)
+  _ = teacher.post("{course}/exams", with_bonus(revised, "0.5"))
   (assistant, _) = new_assistant(teacher, course, "{name}-assistant")
   (former, place) = new_assistant(teacher, course, "{name}-former")
   (scanner, _) = new_scanner(teacher, course)
