@@ -1,12 +1,13 @@
-// The route by which a teacher corrects an exam's keys. The keys and every grade that follows from
-// them are saved in one change.
+// The route by which a teacher corrects an exam's keys or its bonus. Those and every grade that
+// follows from them are saved in one change.
+import error
 import json { Json }
 import server/http { Request, Response, SignedIn }
 import server/private_rows { Private }
 import server/saved_state
 import server/verbs { Verbs }
 import ./access { Teacher }
-import ./exam { Exam }
+import ./exam { Bonus, Exam }
 import ./exam_form { VersionForms }
 import ./grades
 import ./question { Points }
@@ -31,7 +32,10 @@ pub fn add_routes(edit router: http.Router<Text>) {
   })
 }
 
-data Correction is Json { versions: VersionForms, preview: Bool = false }
+// The exam keeps whichever of `versions` and `bonus` is left out. A null is refused, since it could
+// be meant either to keep a bonus or to remove it.
+data Correction { versions: VersionForms?, bonus: Bonus?, preview: Bool = false }
+Correction is Json { null_is_none = false }
 
 data Change is Json { before: SheetView, after: SheetView }
 data Report is Json { maximum: Points, changes: List<Change> }
@@ -47,29 +51,32 @@ fn correct(
   claim saved_state.Database.write.calls.size <= 1
   claim never uses saved_state.Database.change
 
-  Correction { versions, preview } = correction
-  if preview {
+  if correction.versions is none and correction.bonus is none {
+    fail error.with_field(error.bad_request("is needed unless there's a bonus"), "versions")
+  }
+
+  if correction.preview {
     return database.read(request, state => {
       // A copy of the state shares its rows, so it's cheap.
       var scratch = copy state
 
       // allow(lost-edit): a preview isn't saved
-      http.json_of(200, replace_keys(edit scratch, caller.id, course, exam_id, versions))
+      http.json_of(200, apply(edit scratch, caller.id, course, exam_id, correction))
     })
   }
 
   database.write(request, caller, (state, tx) => {
-    http.json_of(200, replace_keys(edit state, tx.user_id, course, exam_id, versions))
+    http.json_of(200, apply(edit state, tx.user_id, course, exam_id, correction))
   })
 }
 
-// Replaces the exam's keys, and regrades its sheets by them.
-fn replace_keys(
+// Corrects the exam, and regrades its sheets by it.
+fn apply(
   edit state: State,
   user_id: Str,
   course: Str,
   exam_id: Str,
-  versions: VersionForms,
+  correction: Correction,
 ) -> Report {
   claim if fails { identical(state, old state) }
   claim if succeeds { (old state).is_teacher(user_id, course) }
@@ -78,7 +85,7 @@ fn replace_keys(
   claim if succeeds {
     exam_in(old state, course, exam_id) is some(earlier)
       and exam_in(state, course, exam_id) is some(later)
-      and exam_form.corrected(earlier, versions) returns asked_for
+      and exam_form.corrected(earlier, correction.versions, correction.bonus) returns asked_for
       and later == asked_for
       and later.has_layout_of(earlier)
       and result.maximum == later.maximum
@@ -87,7 +94,7 @@ fn replace_keys(
 
   teacher = access.teacher(state, user_id, course)
   was = teacher.exam(state, exam_id)
-  exam = exam_form.corrected(was, versions)
+  exam = exam_form.corrected(was, correction.versions, correction.bonus)
   state.exams.put((course, exam_id), Private(course, exam))
   var changes = regrade_sheets(edit state, teacher, exam_id, was, exam)
   changes.sort_by(change => grades.row_order(change.before))

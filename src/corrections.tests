@@ -1,6 +1,9 @@
 import tasks
 import server/scenarios { Reply, TestClient, kill, power_loss, start }
-import ./helpers { add_course, new_assistant, new_scanner, sheet, sign_up, upload, with_server }
+import ./helpers {
+  add_course, bad_bonuses, new_assistant, new_scanner, sheet, sign_up, upload, with_bonus,
+  with_server,
+}
 
 with scenarios
 
@@ -11,8 +14,8 @@ data Key is Json { name: Text, questions: List<Asked> }
 const red = 0
 const blue = 1
 
-fn key_of(name: Str, answers: [Str]) -> Key {
-  Key { name, questions: answers.map(correct => Asked { correct, points: correct.size }) }
+fn key_of(name: Str, answers: [Str], worth: Int) -> Key {
+  Key { name, questions: answers.map(correct => Asked { correct, points: correct.size * worth }) }
 }
 
 // A student's file, from marks such as "A - BC", in which "-" is an empty row.
@@ -55,6 +58,8 @@ fn Class.send_keys(self, preview: Bool = false) -> Reply {
   @ann.put("{@exam}/keys", body_of(@keys, preview))
 }
 
+fn Class.send_bonus(self, bonus: Str) -> Reply { @ann.put("{@exam}/keys", "\{\"bonus\":{bonus}}") }
+
 // A sheet's status, and then its version and total or the versions that tie.
 fn standing_in(shown: json.Node) -> Text {
   status = shown.at("status").text()
@@ -82,13 +87,24 @@ fn Class.shown(self) -> List<Text> {
   ["", "/sheets", "/review", "/grades.csv"].map(page => @ann.get("{@exam}{page}").body)
 }
 
-fn new_class() -> Class {
+// Each letter of an answer is worth `worth`.
+fn first_keys(worth: Int) -> List<Key> {
+  [key_of("red", ["A", "B", "C", "AD"], worth), key_of("blue", ["BC", "D", "A", "C"], worth)]
+}
+
+fn exam_json(name: Str, keys: List<Key>) -> Text {
+  json.object().put("name", name).put("options", 4).put("versions", keys).finish()
+}
+
+fn empty_class(keys: List<Key>) -> Class {
   ann = sign_up("ann")
   course = add_course(ann)
-  keys: List<Key> = [key_of("red", ["A", "B", "C", "AD"]), key_of("blue", ["BC", "D", "A", "C"])]
-  form = json.object().put("name", "Test").put("options", 4).put("versions", keys).finish()
-  exam = "{course}/exams/{ann.post("{course}/exams", form).text_at("id")}"
-  var class = Class { ann, scanner: new_scanner(ann, course).0, course, exam, keys }
+  exam = "{course}/exams/{ann.post("{course}/exams", exam_json("Test", keys)).text_at("id")}"
+  Class { ann, scanner: new_scanner(ann, course).0, course, exam, keys }
+}
+
+fn new_class() -> Class {
+  var class = empty_class(first_keys(worth: 1))
   class.add_sheets([
     ("al", "A B D AD"),
     ("bo", "A D D -"),
@@ -339,5 +355,158 @@ test "whatever fails, a correction leaves the old keys and grades, or the new on
     start([])
     expect class.standing("al") == "graded red 5.00"
     expect left == class.shown() or (left == before and first.end is not :status(200))
+  })
+}
+
+// Its maximum is 10.00.
+fn class_for_bonuses() -> Class {
+  var class = empty_class(first_keys(worth: 2))
+  class.add_sheets([
+    ("al", "A B D A"),
+    ("bo", "A D D -"),
+    ("cy", "B D B B"),
+    ("di", "AD - - -"),
+    ("fay", "A"),
+  ])
+  class
+}
+
+// The spreadsheet's totals, in order of student, with "-" for an empty one.
+fn Class.totals(self) -> Text {
+  rows = @ann.get("{@exam}/grades.csv").body.lines()[1..].map(line => line.split(',').list())
+  rows.map(row => "{row[0]} {if row[3] == "" { "-" } else { row[3] }}").join(", ")
+}
+
+fn preview_and_give_a_bonus(class: Class) {
+  Class { ann, exam, .. } = class
+  before = class.shown()
+  previewed = ann.put("{exam}/keys", `{"bonus":1.5,"preview":true}`)
+  expect previewed.json_at("maximum") == "10.00"
+  expect changes_in(previewed) == [
+    "al: graded red 6.00 > graded red 7.50",
+    "cy: graded blue 4.00 > graded blue 5.50",
+    "di: graded red 0.00 > graded red 1.50",
+  ]
+
+  expect class.shown() == before and not ann.get(exam).contains("bonus")
+
+  expect class.send_bonus("1.5").body == previewed.body
+  after = class.shown()
+  for i in 0..3 {
+    expect after[1].contains(previewed.json_at("changes.{i}.after"))
+  }
+
+  expect after[1].count(`"total"`) == 3 and after[2] == before[2]
+  for is_restarted in [false, true] {
+    if is_restarted {
+      kill()
+      start([])
+    }
+
+    expect class.totals() == "al 7.50, bo -, cy 5.50, di 1.50, fay -"
+    expect ann.get(class.paths["al"]).json_at("credits") == "[2.00,2.00,0.00,2.00]"
+    expect ann.get(exam).json_at("bonus") == "1.50"
+    expect changes_in(class.send_bonus("1.5")).is_empty() and class.shown() == after
+  }
+}
+
+fn keep_a_bonus(edit class: Class) {
+  class.add_sheets([("gus", "BC A B B")])
+  expect class.standing("gus") == "graded blue 5.50"
+  expect class.settle("bo", "blue").json_at("total") == "3.50"
+
+  class.keys[red].questions[2].correct = "D"
+  expect changes_in(class.send_keys()) == ["al: graded red 7.50 > graded red 9.50"]
+  expect class.ann.get(class.exam).json_at("bonus") == "1.50"
+}
+
+fn replace_and_remove_a_bonus(class: Class) {
+  expect class.send_bonus("0.25").status() == 200
+  expect class.totals() == "al 8.25, bo 2.25, cy 4.25, di 0.25, fay -, gus 4.25"
+  expect class.send_bonus("0").status() == 200
+  expect class.totals() == "al 8.00, bo 2.00, cy 4.00, di 0.00, fay -, gus 4.00"
+  expect class.standing("bo") == "settled blue 2.00"
+  expect not class.ann.get(class.exam).contains("bonus")
+}
+
+fn save_an_exam_with_a_bonus(class: Class) {
+  Class { ann, course, .. } = class
+  saved = ann.post("{course}/exams", with_bonus(exam_json("Retake", first_keys(worth: 2)), "2"))
+  expect upload(ann, course, class.files[..1], exam: "Retake").status() == 200
+  spreadsheet = ann.get("{course}/exams/{saved.text_at("id")}/grades.csv").body
+  expect spreadsheet.contains("al,graded,red,8.00,10.00,al.txt")
+}
+
+fn send_bad_bonuses(class: Class) {
+  var renamed = copy class.keys
+  renamed[blue].name = "green"
+  var refusals: List<(Text, Text)> = [
+    (`{}`, "versions"),
+    (`{"preview":true}`, "versions"),
+    (`{"bonus":1,"versions":null}`, "versions"),
+    (with_bonus(body_of(renamed), "1"), "versions[1].name"),
+  ]
+
+  for bonus in bad_bonuses {
+    refusals.push(("\{\"bonus\":{bonus}}", "bonus"))
+    refusals.push((with_bonus(body_of(class.keys), bonus), "bonus"))
+  }
+
+  before = class.shown()
+  for (body, field) in refusals {
+    reply = class.ann.put("{class.exam}/keys", body)
+    expect reply.status() == 400 and reply.text_at("field") == field
+  }
+
+  (assistant, _) = new_assistant(class.ann, class.course, "tom")
+  expect assistant.put("{class.exam}/keys", `{"bonus":1}`).status() == 403
+  expect class.shown() == before
+}
+
+test "a teacher gives, changes and removes a bonus, and nobody else can" {
+  with_server(() => {
+    var class = class_for_bonuses()
+    preview_and_give_a_bonus(class)
+    keep_a_bonus(edit class)
+    replace_and_remove_a_bonus(class)
+    save_an_exam_with_a_bonus(class)
+    send_bad_bonuses(class)
+  })
+}
+
+test "a bonus lifts nobody above the maximum, and removing it brings back their own totals" {
+  with_server(() => {
+    var class = class_for_bonuses()
+    class.add_sheets([("ed", "BC D A C")])
+    before = class.shown()
+    expect changes_in(class.send_bonus("5")) == [
+      "al: graded red 6.00 > graded red 10.00",
+      "cy: graded blue 4.00 > graded blue 9.00",
+      "di: graded red 0.00 > graded red 5.00",
+    ]
+
+    expect class.send_bonus("1000").json_at("maximum") == "10.00"
+    expect class.totals() == "al 10.00, bo -, cy 10.00, di 10.00, ed 10.00, fay -"
+    expect class.send_bonus("0").status() == 200 and class.shown() == before
+  })
+}
+
+test "keys and a bonus can be corrected together, and a tie that ends gets the bonus" {
+  with_server(() => {
+    var class = class_for_bonuses()
+    class.keys[red].questions[2].correct = "D"
+    class.keys[red].questions[1].dropped = true
+    class.keys[blue].questions[2].dropped = true
+    reply = class.ann.put("{class.exam}/keys", with_bonus(body_of(class.keys), "3"))
+    expect reply.json_at("maximum") == "8.00"
+    expect class.totals() == "al 8.00, bo 7.00, cy 7.00, di 3.00, fay -"
+  })
+}
+
+test "a correction takes a null for a question's other answers, as a new exam does" {
+  with_server(() => {
+    class = class_for_bonuses()
+    body = body_of(class.keys).replace(`"also":[],"dropped":false`, `"also":null,"dropped":null`)
+    expect body.contains("null") and changes_in(class.ann.put("{class.exam}/keys", body)).is_empty()
   })
 }

@@ -83,20 +83,29 @@ pub fn ExamForm.to_exam(self) -> Exam {
   made
 }
 
-// The exam with other keys. Fails with a 400 that names the field at fault.
-pub fn corrected(exam: Exam, versions: VersionForms) -> Exam {
-  claim if succeeds { result.has_layout_of(exam) }
-
-  // It's the exam that saving these keys afresh would make, so it has passed the same checks.
+// The exam with other keys, another bonus or both. Fails with a 400 that names the field at fault.
+pub fn corrected(exam: Exam, new_versions: VersionForms?, new_bonus: Bonus?) -> Exam {
   claim if succeeds {
-    ExamForm {
-      name: exam.name,
-      options: exam.options,
-      versions,
-      bonus: exam.bonus,
-    }.to_exam() returns afresh and afresh == result
+    result.has_layout_of(exam) and result.bonus == (new_bonus else exam.bonus)
   }
 
+  // A bonus alone is never refused, and changes nothing else.
+  claim if new_versions is none { succeeds and Exam { ..result, bonus: exam.bonus } == exam }
+
+  // It's the exam that saving these keys afresh would make, so it has passed the same checks.
+  claim if succeeds and new_versions is some(keys) {
+    spec form = ExamForm {
+      name: exam.name,
+      options: exam.options,
+      versions: keys,
+      bonus: result.bonus,
+    }
+
+    form.to_exam() returns afresh and afresh == result
+  }
+
+  bonus = new_bonus else exam.bonus
+  versions = new_versions else return Exam { ..exam, bonus }
   if versions.size != exam.versions.size {
     fail bad_field("versions", "must have as many versions as the exam")
   }
@@ -111,7 +120,7 @@ pub fn corrected(exam: Exam, versions: VersionForms) -> Exam {
     }
   }
 
-  ExamForm { name: exam.name, options: exam.options, versions, bonus: exam.bonus }.to_exam()
+  ExamForm { name: exam.name, options: exam.options, versions, bonus }.to_exam()
 }
 
 fn bad_field(field: Str, reason: error.Sentence) -> error.Error {

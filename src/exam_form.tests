@@ -165,7 +165,7 @@ fn field_refused_in(versions: [(Str, Str)]) -> Text? {
     questions: key.words().map(correct => QuestionForm { correct }),
   })
 
-  made = corrected(was, forms) catch error.Error(e) { return error.field_of(e) }
+  made = corrected(was, forms, none) catch error.Error(e) { return error.field_of(e) }
   expect made.name == "Quiz" and made.options == 3 and made.maximum == 2
   expect made.versions.map(version => version_form(version)) == forms
   none

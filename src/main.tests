@@ -23,6 +23,7 @@ fn set_up_customer(name: Str) -> Customer {
   )
   _ = teacher.put("{quiz}/sheets/{batch.text_at("sheets.1.id")}/version", `{"version":"red"}`)
   for preview in [true, false] { _ = teacher.put("{quiz}/keys", correction_json(preview)) }
+  _ = teacher.put("{quiz}/keys", `{"bonus":1}`)
   revised = "\{\"name\":\"{name}'s retake\",\"options\":4,\"versions\":{revised_versions}}"
   _ = teacher.post("{course}/exams", with_bonus(revised, "0.5"))
   (assistant, _) = new_assistant(teacher, course, "{name}-assistant")

@@ -58,7 +58,7 @@ pub fn Outcome.settled_as(take self, exam: Exam, version: Size) -> Outcome? {
   }
 }
 
-// The outcome under an exam's corrected keys.
+// The outcome under an exam's corrected keys and bonus.
 pub fn Outcome.regraded(take self, exam: Exam) -> Outcome {
   claim result.is_right_for(exam)
   claim result.scan() == @scan() and result.settled_version() == @settled_version()

@@ -135,7 +135,7 @@ pub State is saved_state.Stored {
     })
 
     kept_layouts_are_fixed =
-      tx.keeps_rule("only an exam's answers and points can change", layouts_are_fixed)
+      tx.keeps_rule("only an exam's answers, points and bonus can change", layouts_are_fixed)
     proved require kept_layouts_are_fixed
 
     // The rules on sheets don't see one that a correction has left alone.

@@ -111,7 +111,7 @@ test "only a course's teacher can correct its exams" {
   expect is_allowed(user, state => state.exams.put(("bio", "quiz"), corrected)) == (user == "ann")
 }
 
-test "only an exam's answers and points can change" {
+test "only an exam's answers, points and bonus can change" {
   was = exam_of("Quiz")
   (first, second) = (was.versions[0], was.versions[1])
   longer = was.versions.map(it => Version { ..it, questions: it.questions + it.questions })
