@@ -3,7 +3,9 @@
 import csv
 import json { Json }
 import server/scenarios { TestClient, power_loss, start }
-import ./helpers { add_course, new_assistant, new_scanner, sign_up, upload, with_server }
+import ./helpers {
+  add_course, new_assistant, new_scanner, sign_up, upload, with_bonus, with_server,
+}
 
 with scenarios
 
@@ -22,6 +24,9 @@ const first_keys: List<Key> = [
   key_of("blue", [("CD", 5), ("A", 100), ("ABD", 200)]),
   key_of("gold", [("B", 100), ("AC", 5), ("BCD", 200)]),
 ]
+
+// All that the teacher can correct. `bonus` is in hundredths.
+data Marking { keys: List<Key>, bonus: Int }
 
 fn letters_in_both(a: Str, b: Str) -> Int { a.bytes.count(letter => b.bytes.has(letter)) }
 
@@ -96,7 +101,7 @@ fn File.content(self) -> Text {
   "student: {@student.name}\n{rows.join("\n")}"
 }
 
-fn File.total(self, key: Key) -> Int {
+fn File.earned(self, key: Key) -> Int {
   [0, 1, 2].sum(at => {
     Asked { answers, worth, is_dropped } = key.questions[at]
     if is_dropped { return 0 }
@@ -112,7 +117,7 @@ fn File.total(self, key: Key) -> Int {
   })
 }
 
-// No grade is kept, so each is worked out afresh from the current keys.
+// No grade is kept, so each is worked out afresh from the current keys and bonus.
 data Saved { id: Text, file: File, settled_as: KeyIndex? = none }
 
 fn Saved.best_keys(self, keys: [Key]) -> List<Int> {
@@ -122,7 +127,8 @@ fn Saved.best_keys(self, keys: [Key]) -> List<Int> {
 // The columns that the lists and the spreadsheet share.
 data Line is csv.Csv { student: Text, status: Text, version: Text, total: Text, file: Text }
 
-fn Saved.line(self, keys: [Key]) -> Line {
+fn Saved.line(self, marking: Marking) -> Line {
+  Marking { keys, bonus } = marking
   (status, key): (Str, Key?) = if @file.is_torn {
     ("unreadable", none)
   } else if @settled_as is some(chosen) {
@@ -133,7 +139,7 @@ fn Saved.line(self, keys: [Key]) -> Line {
     ("ambiguous", none)
   }
 
-  total = key.map(it => points(@file.total(it))) else ""
+  total = key.map(it => points(min(@file.earned(it) + bonus, it.maximum()))) else ""
   Line {
     student: @file.student.name,
     status,
@@ -155,10 +161,10 @@ data Listed is Json {
   tied: List<Text> = [],
 }
 
-fn Saved.listed(self, keys: [Key]) -> Listed {
-  Line { student, status, version, total, file } = @line(keys)
+fn Saved.listed(self, marking: Marking) -> Listed {
+  Line { student, status, version, total, file } = @line(marking)
   tied: List<Text> = if status == "ambiguous" {
-    @best_keys(keys).map(at => keys[at].name)
+    @best_keys(marking.keys).map(at => marking.keys[at].name)
   } else {
     []
   }
@@ -186,14 +192,20 @@ fn read_list(teacher: TestClient, path: Str) -> List<Listed> {
   }
 }
 
-fn expect_to_show(teacher: TestClient, exam: Str, keys: [Key], model: [Saved]) {
-  sheets = model.map(saved => saved.listed(keys)).sorted_by(sheet => sheet.id[..])
+fn expect_to_show(teacher: TestClient, exam: Str, marking: Marking, model: [Saved]) {
+  sheets = model.map(saved => saved.listed(marking)).sorted_by(sheet => sheet.id[..])
   expect read_list(teacher, "{exam}/sheets") == sheets
   expect read_list(teacher, "{exam}/review") == sheets.filter(sheet => sheet.total is none)
-  expect teacher.get(exam).json_at("maximum") == points(keys[0].maximum())
+  shown = teacher.get(exam)
+  expect shown.json_at("maximum") == points(marking.keys[0].maximum())
+  expect if marking.bonus == 0 {
+    not shown.contains("bonus")
+  } else {
+    shown.json_at("bonus") == points(marking.bonus)
+  }
 
   rows = csv.decode<Line>(teacher.get("{exam}/grades.csv").body, ',')
-  expect rows.map(row => "{row}").sorted() == model.map(saved => "{saved.line(keys)}").sorted()
+  expect rows.map(row => "{row}").sorted() == model.map(saved => "{saved.line(marking)}").sorted()
 
   for saved in model {
     expect teacher.get("{exam}/sheets/{saved.id}/file").body == saved.file.content()
@@ -236,31 +248,48 @@ fn edit_alike(edit keys: List<Key>, at: QuestionIndex, change: fn(edit Asked)) {
   }
 }
 
+// In hundredths. The first keys' maximum is 305, so some totals have room for a bonus and some
+// don't.
+type Bonus = Int where 0 <= it <= 400
+
+// Without `edits`, it has no `versions`.
+data Correction { edits: Edits?, bonus: Bonus? }
+
 data Change is Json { before: Listed, after: Listed }
 data Report is Json { maximum: Points, changes: List<Change> }
 
 fn correct(
   teacher: TestClient,
   exam: Str,
-  edits: [Edit],
+  correction: Correction,
   preview: Bool,
-  edit keys: List<Key>,
+  edit marking: Marking,
   model: [Saved],
 ) {
-  var new_keys = copy keys
-  for change in edits { apply(edit new_keys, change) }
-  body = "\{\"preview\":{preview},\"versions\":{versions_json(new_keys)}}"
-  reply = teacher.put("{exam}/keys", body)
-  expect reply.status() == if are_acceptable(new_keys) { 200 } else { 400 }
-  if not are_acceptable(new_keys) { return }
+  var new = copy marking, fields = "\"preview\":{preview}"
+  if correction.edits is some(edits) {
+    for change in edits { apply(edit new.keys, change) }
+    fields.add(",\"versions\":{versions_json(new.keys)}")
+  }
+
+  if correction.bonus is some(bonus) {
+    new.bonus = bonus
+    fields.add(",\"bonus\":{points(bonus)}")
+  }
+
+  reply = teacher.put("{exam}/keys", "\{{fields}}")
+  is_acceptable =
+    are_acceptable(new.keys) and (correction.edits is not none or correction.bonus is not none)
+  expect reply.status() == if is_acceptable { 200 } else { 400 }
+  if not is_acceptable { return }
 
   changes = model
     .sorted_by(saved => (saved.file.student.name, saved.id[..]))
-    .map(saved => Change { before: saved.listed(keys), after: saved.listed(new_keys) })
+    .map(saved => Change { before: saved.listed(marking), after: saved.listed(new) })
     .filter(change => change.before != change.after)
   expect json.decode<Report>(reply.body)
-    == Report { maximum: Points.units(new_keys[0].maximum()), changes }
-  if not preview { keys = new_keys }
+    == Report { maximum: Points.units(new.keys[0].maximum()), changes }
+  if not preview { marking = new }
 }
 
 // `sheet` picks one of the saved sheets, and `resend` sends them all again.
@@ -269,8 +298,8 @@ type Action =
   | resend(Sender)
   | settle(sheet: u8, key: KeyIndex)
   | delete(sheet: u8)
-  | correct(Edits)
-  | preview(Edits)
+  | correct(Correction)
+  | preview(Correction)
   | lose_power
 
 type Actions = List<Action> where it.size <= 10
@@ -290,16 +319,21 @@ fn send(client: TestClient, course: Str, files: [File], edit model: List<Saved>)
   }
 }
 
-test "the server agrees with a plain list of sheets" (first: Files, actions: Actions) {
+test "the server agrees with a plain list of sheets" (
+  bonus: Bonus?,
+  first: Files,
+  actions: Actions,
+) {
   set_time_limit(5m)
   with_server(() => {
     ann = sign_up("ann")
     course = add_course(ann)
     form = "\{\"name\":\"Quiz\",\"options\":4,\"versions\":{versions_json(first_keys)}}"
-    exam = "{course}/exams/{ann.post("{course}/exams", form).text_at("id")}"
+    body = bonus.map(it => with_bonus(form, points(it))) else form
+    exam = "{course}/exams/{ann.post("{course}/exams", body).text_at("id")}"
     senders = [ann, new_assistant(ann, course, "tom").0, new_scanner(ann, course).0]
 
-    var keys = copy first_keys, model = List<Saved>()
+    var marking = Marking { keys: first_keys, bonus: bonus else 0 }, model = List<Saved>()
     for action in [Action.send(:teacher, first)] + actions {
       match action {
         :send(sender, files) => send(senders[Int(sender)], course, files, edit model)
@@ -308,7 +342,7 @@ test "the server agrees with a plain list of sheets" (first: Files, actions: Act
         }
         :settle(sheet, key) => if not model.is_empty() {
           edit saved = model[Int(sheet) % model.size]
-          choice = json.object().put("version", keys[key].name).finish()
+          choice = json.object().put("version", marking.keys[key].name).finish()
           status = ann.put("{exam}/sheets/{saved.id}/version", choice).status()
           expect status == if saved.file.is_torn { 409 } else { 200 }
           if not saved.file.is_torn { saved.settled_as = key }
@@ -317,15 +351,15 @@ test "the server agrees with a plain list of sheets" (first: Files, actions: Act
           removed = model.remove(Int(sheet) % model.size)
           expect ann.delete("{exam}/sheets/{removed.id}").status() == 204
         }
-        :correct(edits) => correct(ann, exam, edits, preview: false, edit keys, model)
-        :preview(edits) => correct(ann, exam, edits, preview: true, edit keys, model)
+        :correct(sent) => correct(ann, exam, sent, preview: false, edit marking, model)
+        :preview(sent) => correct(ann, exam, sent, preview: true, edit marking, model)
         :lose_power => {
           power_loss()
           start([])
         }
       }
 
-      expect_to_show(ann, exam, keys, model)
+      expect_to_show(ann, exam, marking, model)
     }
   })
 }
