@@ -510,3 +510,20 @@ test "a correction takes a null for a question's other answers, as a new exam do
     expect body.contains("null") and changes_in(class.ann.put("{class.exam}/keys", body)).is_empty()
   })
 }
+
+test "a bonus, new keys, a batch and a settling that race all take effect" {
+  set_time_limit(2m)
+  with_server(() => {
+    var class = class_for_bonuses()
+    class.keys[red].questions[2].correct = "D"
+    replies = simulate(only: [], () => tasks.map_index(4, task => match task {
+      0 => class.send_bonus("1.5")
+      1 => class.send_keys()
+      2 => upload(class.scanner, class.course, [file_of("gus", "BC A B B")], exam: "Test")
+      else => class.settle("bo", "blue")
+    }))
+
+    expect replies.all(reply => reply.status() == 200)
+    expect class.totals() == "al 9.50, bo 3.50, cy 5.50, di 1.50, fay -, gus 5.50"
+  })
+}

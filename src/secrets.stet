@@ -47,7 +47,7 @@ pub fn an_upload_is_refused_alike(
   proof_only(identical(first, second))
 }
 
-// Whether two exams differ only in their versions, which have the keys.
+// Whether two exams differ only in their bonuses and their versions, which have the keys.
 spec fn look_alike(a: Exam, b: Exam) -> Bool {
   a.name == b.name
     and a.options == b.options

@@ -21,10 +21,10 @@ fn usual_world() -> World {
 }
 
 // It has the quiz's size and maximum, and nothing else in common with it. Here `perfect` ties and
-// `tied` doesn't.
+// `tied` doesn't, and there's a bonus.
 fn world_with_other_keys() -> World {
   exam = `
-    {"name":"Quiz","options":4,"versions":[
+    {"name":"Quiz","options":4,"bonus":0.75,"versions":[
       {"name":"odd","questions":[
         {"correct":"AB","points":3},{"correct":"D","points":0.5},{"correct":"A","points":0.5}]},
       {"name":"even","questions":[
@@ -125,7 +125,7 @@ fn probe(client: TestClient, method: Str, path: Str, world: World) -> List<Reply
     "POST courses" => [`{"name":"ann's course"}`]
     "POST exams" => [quiz_json("Quiz")]
     "POST scanner-keys" => [key]
-    "PUT keys" => [correction_json(preview: true), correction_json(preview: false)]
+    "PUT keys" => [correction_json(preview: true), correction_json(preview: false), `{"bonus":1}`]
     "PUT version" => [`{"version":"red"}`, `{"version":"odd"}`]
     else => [""]
   }

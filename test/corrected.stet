@@ -1,5 +1,6 @@
 // Corrects the largest exam through the built server, with the longest keys, names and reply. One
-// correction races a batch, and another is cut off by a kill.
+// correction races a batch, and another is cut off by a kill. The last ones give and remove a
+// bonus.
 import csv
 import exec
 import json
@@ -53,7 +54,10 @@ fn upload(api: web.Client, course: Str, first: Int, end: Int) {
 }
 
 fn correct(api: web.Client, course: Str, exam: Str, keys: Keys, preview: Bool = false) -> List<u8> {
-  body = "\{\"preview\":{preview},\"versions\":{versions_json(keys)}}"
+  send_correction(api, course, exam, "\{\"preview\":{preview},\"versions\":{versions_json(keys)}}")
+}
+
+fn send_correction(api: web.Client, course: Str, exam: Str, body: Str) -> List<u8> {
   call = web.Request { method: "PUT", body: :bytes("application/json", body), max_body: max_reply }
   api.request("/courses/{course}/exams/{exam}/keys", call).body
 }
@@ -127,6 +131,13 @@ fn main() {
   if checked_keys(api, course, exam) != :last_is_best {
     panic("the last correction isn't in force")
   }
+
+  for (bonus, total) in [("1000", "481000.00"), ("0", "480000.00")] {
+    reply = send_correction(api, course, exam, "\{\"bonus\":{bonus}}").utf8_lossy()
+    if reply.count("\"total\":{total}") != sheet_count { panic("a sheet's bonus is wrong") }
+  }
+
+  if checked_keys(api, course, exam) != :last_is_best { panic("a bonus has changed the keys") }
 
   _ = exec.stop(server, :kill, 0s)
 }
