@@ -124,10 +124,12 @@ fn regrade_sheets(
 
     sheet = teacher.open(state.sheets.get(key) else panic("its key was just listed"))
     regraded = Sheet { ..sheet, outcome: sheet.outcome.regraded(exam) }
+    prove identical(state.sheets.row(key), (old state).sheets.row(key))
     if regraded.outcome == sheet.outcome { continue }
 
     changes.push(Change { before: view(was, key.2, sheet), after: view(exam, key.2, regraded) })
     state.sheets.put(key, Private(course, regraded))
+    prove is_row_regraded(old state, state, key, exam)
   }
 
   changes

@@ -154,6 +154,15 @@ pub proof fn just_a_perfect_sheet_earns_the_maximum(exam: Exam, own: Size, marks
   claim if is_perfect or exam.bonus == 0 { (exam.total(own, marks) == exam.maximum) == is_perfect }
 }
 
+// A bonus never puts a student behind one who earned no more than they did, on any version.
+pub proof fn a_bonus_lets_nobody_overtake(exam: Exam, a: (Size, [Bubbles]), b: (Size, [Bubbles])) {
+  require a.0 < exam.versions.size, a.1.size == exam.question_count
+  require b.0 < exam.versions.size, b.1.size == exam.question_count
+  claim if exam.versions[a.0].credits(a.1).sum() <= exam.versions[b.0].credits(b.1).sum() {
+    exam.total(a.0, a.1) <= exam.total(b.0, b.1)
+  }
+}
+
 // Dropping questions, or changing their points, never moves a sheet to another version.
 pub proof fn only_answers_count_for_detection(a: Exam, b: Exam, marks: [Bubbles]) {
   require a.versions.size == b.versions.size

@@ -1,6 +1,6 @@
 // What becomes of an uploaded file. There's no case for dropping one: it's graded, or it's held for
 // review.
-import ./exam { Exam }
+import ./exam { Bonus, Exam }
 import ./question { Points }
 import ./scan { Scan, Unreadable }
 
@@ -78,6 +78,21 @@ pub proof fn earlier_keys_leave_no_trace(exam: Exam, file: [u8], a: Outcome, b: 
   require a.is_read_from(file, exam), a.is_right_for(exam)
   require b.is_read_from(file, exam), b.is_right_for(exam)
   claim if a.settled_version() == b.settled_version() { a == b }
+}
+
+// Under another bonus, a sheet has the same status, marks and version, or else the same tie. Its
+// credits come from just those marks and that version's key.
+pub proof fn a_bonus_changes_only_a_total(exam: Exam, bonus: Bonus, was: Outcome, new: Outcome) {
+  require was.is_right_for(exam), new.is_right_for(Exam { ..exam, bonus })
+  require new.scan() == was.scan(), new.settled_version() == was.settled_version()
+  claim new.status() == was.status() and new.grade()?.version == was.grade()?.version
+  claim if was is :ambiguous(_, _) { new == was }
+}
+
+// Taking a bonus back undoes it, even for a sheet whose total had stopped at the maximum.
+pub proof fn a_bonus_leaves_no_trace(exam: Exam, bonus: Bonus, was: Outcome) {
+  require was.is_right_for(exam)
+  claim was.regraded(Exam { ..exam, bonus }).regraded(exam) == was
 }
 
 // Whether this follows from the sheet's marks and the exam's keys. The store saves no other.
