@@ -2,10 +2,10 @@
 
 ## Open questions about the spec
 
-- **Should a bonus be able to lift a total above the exam's maximum?** The ticket on bonuses adds one
-  to every total and leaves the maximum as it is, but SPEC.md says that a total never exceeds the
-  maximum (rule 3). That rule is kept, so a total stops there: 9.00 out of 10.00 with a bonus of 1.50
-  is 10.00, and not 10.50. The best students may then get less of the bonus, and end up level.
+- **Should a bonus be able to lift a total above the exam's maximum?** The ticket on bonuses adds
+  one to every total and leaves the maximum as it is, but SPEC.md says that a total never exceeds
+  the maximum (rule 3). That rule is kept, so a total stops there: 9.00 out of 10.00 with a bonus of
+  1.50 is 10.00, and not 10.50. The best students may then get less of the bonus, and end up level.
 
 ## What must always hold
 
@@ -41,9 +41,9 @@
 - Versions must have the same number of questions, the same maximum and different names, and each
   needs a question that isn't dropped. An exam is refused if a sheet with just one version's
   `correct` answers wouldn't be detected as that version.
-- Only the teacher can correct an exam's keys or bonus. Keys that a new exam would be refused for are
-  refused then too. The exam keeps its id, name and options, and its versions keep their names, order
-  and number of questions.
+- Only the teacher can correct an exam's keys or bonus. Keys that a new exam would be refused for
+  are refused then too. The exam keeps its id, name and options, and its versions keep their names,
+  order and number of questions.
 - A bonus may be more than the exam's maximum. Like `points`, it may be a number in quotes.
 - A `bonus` or `versions` that's null gets 400, and isn't taken as left out. A correction with
   neither gets a 400 that names `versions`.

@@ -4,7 +4,7 @@ An HTTP service that grades scanned answer sheets. A teacher saves an exam's shu
 and an assistant or the scanner station uploads batches of sheets. The service works out each
 sheet's version from its marks, and grades it, with partial credit on multi-select questions. A
 sheet on which versions tie, or that can't be read, is held for review. The teacher can correct the
-keys afterward, and is told whose grades changed.
+keys afterward or give bonus points, and is told whose grades changed.
 
 ## Running it
 
@@ -73,6 +73,10 @@ A question with `"dropped": true` earns nothing, and its points leave the maximu
 a row for it, and it still counts for detection. Mark it in each version, since their maximums have
 to be equal.
 
+An exam may have a `bonus` beside its `versions`, from 0 to 1,000 points with at most two decimals.
+It's added to the total of every graded or settled sheet, but **a total stops at the exam's
+maximum**. The maximum and each question's credit stay as they are.
+
 A sheet's `status` is one of:
 
 | Status | Meaning |
@@ -101,8 +105,8 @@ These are under `/courses/:course`, and are for its teacher unless they say othe
 |-|-|
 | `POST /exams` | Saves an exam, as above. `points` is 1 if it's left out |
 | `GET /exams` | Lists the exams, without their keys. Assistants may too |
-| `GET`, `DELETE /exams/:exam` | Shows an exam's keys, or deletes it with its sheets |
-| `PUT /exams/:exam/keys` | Corrects an exam's keys, as below |
+| `GET`, `DELETE /exams/:exam` | Shows an exam's keys, and its `bonus` unless that's 0, or deletes it with its sheets |
+| `PUT /exams/:exam/keys` | Corrects an exam's keys or bonus, as below |
 | `POST /batches` | Takes a multipart form, with the exam's name in `exam` and a file for each sheet. Assistants and scanners may too |
 | `GET /exams/:exam/sheets` | Lists the sheets, `limit` at a time. If the reply has a `next`, pass it as `from` |
 | `GET /exams/:exam/review` | The same, for those that are held |
@@ -113,20 +117,21 @@ These are under `/courses/:course`, and are for its teacher unless they say othe
 | `GET /assistants`; `PUT`, `DELETE /assistants/:member` | Lists, adds or removes assistants, by id |
 | `GET`, `POST /scanner-keys`; `DELETE /scanner-keys/:id` | Lists, makes or revokes keys. A key is shown only once |
 
-## Correcting the keys
+## Correcting the keys or the bonus
 
-`PUT /exams/:exam/keys` takes `versions`, in the form used to save an exam, so those that
-`GET /exams/:exam` shows can be edited and sent back. Answers and points may change, but not the
-versions' names, order or number of questions. A refusal is a 400 that names the `field`.
+`PUT /exams/:exam/keys` takes `versions`, `bonus` or both, and the exam keeps whichever is left out.
+A new bonus replaces the old one, and 0 removes it. `versions` has the form used to save an exam, so
+those that `GET /exams/:exam` shows can be edited and sent back. Answers and points may change, but
+not the versions' names, order or number of questions. A refusal is a 400 that names the `field`.
 
 Every readable sheet is detected and graded afresh, except that a settled one keeps its version. The
 reply has the new `maximum`, and `changes`. That has an entry for each sheet whose status, version,
 tied versions or total changed, in the spreadsheet's order. An entry has `before` and `after`, each
 as the list of sheets shows it.
 
-With `"preview": true` beside `versions`, the reply is the same, but nothing is saved.
+With `"preview": true` in the correction, the reply is the same, but nothing is saved.
 
-A batch that arrives during a correction waits for it, and is graded by the new keys.
+A batch that arrives during a correction waits for it, and is graded by the new keys and bonus.
 
 ## Limits
 
@@ -136,7 +141,8 @@ A batch that arrives during a correction waits for it, and is graded by the new 
   deleted and uploaded again.
 - Every other write on the server waits while a correction is saved. That takes two or three seconds
   for the largest exam with 10,000 sheets. A preview holds up none of them.
-- Once an exam uses `also` or `dropped`, a release from before those fields won't open the data.
+- Once an exam uses `also`, `dropped` or `bonus`, a release from before that field won't open the
+  data.
 - Two files with the same name and contents are one sheet. The second changes nothing, and its
   receipt says `is_repeat`. So have a scanner give each file its own name.
 - An assistant or a scanner can confirm an exact guess at a student's file, by `is_repeat`.
@@ -163,8 +169,12 @@ the request.
   only if the marks are just one of its answers, so marking everything earns it only if that's an
   answer. A mark that's in none of the answers never raises it, and one that's in all of them never
   lowers it. A dropped question earns nothing.
-- A total is the sum of the credits. It's never above the exam's maximum, and a sheet earns that just
-  if it has a right answer to every question that isn't dropped.
+- A total is the sum of the credits and the bonus, or the exam's maximum if that's less. A sheet
+  earns the maximum if it has a right answer to every question that isn't dropped, and without a
+  bonus no other does.
+- A bonus never lowers a total, or puts a sheet behind one whose credits add up to no more. It never
+  changes a sheet's status, version, tie or credits. Giving one and taking it back leaves each sheet
+  as it was.
 - Every readable sheet can be settled, and no other. It keeps its student and marks, and is graded
   against the version that's given. Finding that version by its name is only tested.
 
@@ -174,7 +184,10 @@ files out of the request is only tested, and so is that a correction never has a
 
 **A correction** is proved to:
 
-- Leave the exam that saving the same keys afresh would make, and report that exam's maximum.
+- Leave the exam with the bonus that it gives, or else the one that the exam had, and report that
+  exam's maximum.
+- Leave the exam that saving the same keys and bonus afresh would make, if it has `versions`.
+  Otherwise nothing in the exam changes but its bonus.
 - Give each sheet the grade or tie that its file would get if it were uploaded to that exam, and
   settled alike. No other exam or sheet changes.
 - Be saved in at most one write, and in none if it's a preview. A refused one changes nothing.
@@ -185,10 +198,11 @@ tested.
 **Saved data** is proved to keep these rules, whichever route changes it. They're also checked at
 each change.
 
-- Every saved sheet has an exam, and its grade or tie follows from its marks and that exam's keys.
+- Every saved sheet has an exam, and its grade or tie follows from its marks and that exam's keys
+  and bonus.
 - A saved sheet's file, student and marks never change. Nor do an exam's name and options, or its
   versions' names, order and number of questions.
-- A change to an exam's keys loses no sheet, settles none, and changes no settled version.
+- A change to an exam's keys or bonus loses no sheet, settles none, and changes no settled version.
 - No sheet is added as `settled`, and only the teacher changes or deletes one.
 - Only its teacher changes a course or its assistants, or adds, corrects or removes its exams.
 
@@ -202,9 +216,10 @@ and sheets.
   them, their assistants and the course's scanner keys. Apart from the store's rules and its index
   of names, nothing can look inside an exam or a sheet without passing one of them.
 - Neither check's refusal depends on any exam or sheet, and an exam's entry in the list doesn't
-  depend on its correct answers.
-- Nobody's receipts but the teacher's depend on the correct answers, or on any sheet's version, tie
-  or grade, even if the keys are corrected meanwhile. They do show which files were sent before.
+  depend on its correct answers or its bonus.
+- Nobody's receipts but the teacher's depend on the correct answers, the bonus, or any sheet's
+  version, tie or grade, even if the keys are corrected meanwhile. They do show which files were
+  sent before.
 
 Those proofs stop short of the handlers. That each one makes the right check of its real caller, and
 sends nothing more, is only tested: every route but those for signing in and out is tried as an
