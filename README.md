@@ -151,7 +151,14 @@ A batch that arrives during a correction waits for it, and is graded by the new 
 ## What's proved, and what isn't
 
 The proofs trust sign-in, the store and the other libraries, and don't rule out a panic, which fails
-the request.
+the request. They also leave out these steps, which are only tested:
+
+- Reading an exam or a correction from JSON, so that the saved answers, points and dropped questions
+  are the ones that the teacher sent.
+- Taking a batch's files and their names out of the request. REVIEWS.md has a bug here, with names
+  that aren't UTF-8.
+- Handing a batch, a correction or a settled version to the store.
+- Showing the results to the teacher, in the lists, a sheet's details and the spreadsheet.
 
 **Grading** is proved for every exam and every file:
 
@@ -169,28 +176,29 @@ the request.
   only if the marks are just one of its answers, so marking everything earns it only if that's an
   answer. A mark that's in none of the answers never raises it, and one that's in all of them never
   lowers it. A dropped question earns nothing.
-- A total is the sum of the credits and the bonus, or the exam's maximum if that's less. A sheet
-  earns the maximum if it has a right answer to every question that isn't dropped, and without a
-  bonus no other does.
-- A bonus never lowers a total, or puts a sheet behind one whose credits add up to no more. It never
-  changes a sheet's status, version, tie or credits. Giving one and taking it back leaves each sheet
-  as it was.
+- A total is the sum of the credits and the bonus, or the exam's maximum if that's less.
+- A sheet earns the maximum if, in the version it's graded against, it has a right answer to every
+  question that isn't dropped. Without a bonus, no other sheet does. But dropped questions count for
+  detection, so a student who misses only those can still tie or get the wrong version.
+- A bonus never lowers a total, or lets one sheet overtake another, though they can end up level at
+  the maximum. It never changes a sheet's status, version, tie or credits. Giving one and taking it
+  back leaves each sheet as it was.
 - Every readable sheet can be settled, and no other. It keeps its student and marks, and is graded
   against the version that's given. Finding that version by its name is only tested.
 
-**Saving a batch** is proved to give each file a receipt and a row. A new row has that file's own
-name, student, marks and grade. A repeat adds nothing, and no earlier sheet changes. Taking the
-files out of the request is only tested, and so is that a correction never has a batch refused.
+**Saving a batch** is proved to give each file a receipt and a saved sheet. A new sheet has that
+file's own name, student, marks and grade. A repeat adds nothing, and no earlier sheet changes. It's
+only tested that a batch isn't refused for arriving during a correction.
 
 **A correction** is proved to:
 
 - Leave the exam with the bonus that it gives, or else the one that the exam had, and report that
   exam's maximum.
-- Leave the exam that saving the same keys and bonus afresh would make, if it has `versions`.
-  Otherwise nothing in the exam changes but its bonus.
-- Give each sheet the grade or tie that its file would get if it were uploaded to that exam, and
-  settled alike. No other exam or sheet changes.
-- Be saved in at most one write, and in none if it's a preview. A refused one changes nothing.
+- Leave the exam just as if it had been saved with the new keys and bonus from the start. Without
+  `versions`, nothing in the exam changes but its bonus.
+- Give each sheet the grade or tie that its file would get if it were uploaded now. A settled sheet
+  keeps its version. No other exam or sheet changes.
+- Be saved whole or not at all. A preview or a refused correction changes nothing.
 
 Which corrections are refused, the list of `changes`, and that a preview gets the same reply are only
 tested.
@@ -203,14 +211,14 @@ each change.
 - A saved sheet's file, student and marks never change. Nor do an exam's name and options, or its
   versions' names, order and number of questions.
 - A change to an exam's keys or bonus loses no sheet, settles none, and changes no settled version.
-- No sheet is added as `settled`, and only the teacher changes or deletes one.
+- No sheet is `settled` when it's added, and only the teacher changes or deletes a saved sheet.
 - Only its teacher changes a course or its assistants, or adds, corrects or removes its exams.
 
 These are only checked at run time, on every change: only a course's uploaders add sheets, a new
 sheet's id comes from the file that's stored with it, and the limits on courses, exams, assistants
 and sheets.
 
-**Only the teacher is shown keys and grades.** It's proved that:
+**That only the teacher is shown keys and grades** is proved in part:
 
 - The check for a teacher passes just the course's teacher, and the check for an uploader passes just
   them, their assistants and the course's scanner keys. Apart from the store's rules and its index
@@ -221,10 +229,9 @@ and sheets.
   version, tie or grade, even if the keys are corrected meanwhile. They do show which files were
   sent before.
 
-Those proofs stop short of the handlers. That each one makes the right check of its real caller, and
-sends nothing more, is only tested: every route but those for signing in and out is tried as an
-assistant, a scanner and outsiders, on servers whose keys or grades differ. Nothing checks how long
-a reply takes.
+That each route makes the right check of its real caller, and sends nothing more, is only tested:
+every route but those for signing in and out is tried as an assistant, a scanner and outsiders, on
+servers whose keys or grades differ. Nothing checks how long a reply takes.
 
 **Signing up** is proved to happen only after the request has passed the join code's check. If
 there's a code, that passes only a request whose `code` has the same SHA-256 hash. Reading
@@ -232,7 +239,5 @@ there's a code, that passes only a request whose `code` has the same SHA-256 has
 refusal hides which names are taken, that guesses are slowed down, and that the code is never sent,
 logged or saved.
 
-**Also only tested:** reading an exam from JSON, the limits on a request, what the teacher is shown
-in the lists and the spreadsheet (against a plain list of sheets), that batches and corrections
-survive crashes, races and retries, and that many batches at once don't use up the server's open
-files.
+**Also only tested:** the limits on a request, that batches and corrections survive crashes, races
+and retries, and that many batches at once don't use up the server's open files.
