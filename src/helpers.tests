@@ -140,3 +140,23 @@ pub fn with_quiz(scene: fn(TestClient, Str, Str)) {
     scene(ann, course, add_quiz(ann, course))
   })
 }
+
+// Like `with_quiz`, for a quiz that's out of 10, and has just two versions.
+pub fn with_ten_point_quiz(scene: fn(TestClient, Str, Str)) {
+  exam = `
+    {"name":"Quiz","options":4,"versions":[
+      {"name":"red","questions":[{"correct":"A","points":2},{"correct":"B","points":2},
+        {"correct":"C","points":2},{"correct":"AD","points":4}]},
+      {"name":"blue","questions":[{"correct":"BC","points":4},{"correct":"D","points":2},
+        {"correct":"A","points":2},{"correct":"C","points":2}]}]}
+    `
+
+  with_server(() => {
+    ann = sign_up("ann")
+    course = add_course(ann)
+    scene(ann, course, "{course}/exams/{ann.post("{course}/exams", exam).text_at("id")}")
+  })
+}
+
+// Sheets of that quiz, named for their version and their total.
+pub const red_six = "1000\n0100\n0001\n1000\n"
