@@ -28,7 +28,8 @@
     current keys and bonus from the start, and the teacher had settled the same sheets.
 12. A correction is saved whole or not at all. It never loses a sheet, or changes its file, student,
     marks or settled version.
-13. A preview or a refused correction changes nothing.
+13. A request that asks for a preview, in its body or its address, never changes anything. Nor does
+    a refused correction.
 14. Dropping a question never moves a sheet to another version.
 15. A bonus never changes a sheet's version, tie or credits.
 16. Removing a bonus leaves just the grades that there would be if it had never been given.
@@ -47,6 +48,8 @@
 - A bonus may be more than the exam's maximum. Like `points`, it may be a number in quotes.
 - A `bonus` or `versions` that's null gets 400, and isn't taken as left out. A correction with
   neither gets a 400 that names `versions`.
+- A `?` with nothing after it isn't a query. A write that isn't a correction, a settling or a
+  deletion ignores a query that doesn't mention `preview`.
 - A request that saves or corrects an exam can have 8 MiB.
 - A batch that arrives during a correction isn't refused because of it, and ends up graded by the
   new keys and bonus.

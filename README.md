@@ -129,7 +129,9 @@ reply has the new `maximum`, and `changes`. That has an entry for each sheet who
 tied versions or total changed, in the spreadsheet's order. An entry has `before` and `after`, each
 as the list of sheets shows it.
 
-With `"preview": true` in the correction, the reply is the same, but nothing is saved.
+With `"preview": true` in the correction, the reply is the same, but nothing is saved. That's the
+only preview there is. A correction, a settling or a deletion that has any query gets 400 and changes
+nothing. So does any other write that has `preview` in its query, or as a field of its body.
 
 A batch that arrives during a correction waits for it, and is graded by the new keys and bonus.
 
@@ -198,10 +200,11 @@ only tested that a batch isn't refused for arriving during a correction.
   `versions`, nothing in the exam changes but its bonus.
 - Give each sheet the grade or tie that its file would get if it were uploaded now. A settled sheet
   keeps its version. No other exam or sheet changes.
-- Be saved whole or not at all. A preview or a refused correction changes nothing.
+- Be saved whole or not at all. One that's refused, or has `"preview": true`, changes nothing.
 
 Which corrections are refused, the list of `changes`, and that a preview gets the same reply are only
-tested.
+tested. So is refusing a query, or a preview that's asked for anywhere else, which is tried on every
+route that writes.
 
 **Saved data** is proved to keep these rules, whichever route changes it. They're also checked at
 each change.

@@ -20,6 +20,7 @@ import ./courses
 import ./exams
 import ./grades
 import ./join_code { JoinCode }
+import ./previews { RefuseStrayPreviews }
 import ./results
 import ./scanners
 import ./secrets
@@ -92,6 +93,7 @@ fn main() {
         http.coded_errors,
         add_routes,
         store: database.upkeep(),
+        order: RefuseStrayPreviews { max_body: http_config.max_body },
       )
     })
   }
