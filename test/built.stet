@@ -44,3 +44,17 @@ pub fn send(api: web.Client, course: Str, form: multipart.EncodedForm) -> Int {
   :response(reply) = api.send("/courses/{course}/batches", call) else panic("there was no reply")
   reply.status
 }
+
+pub const quiz = `
+  {"name":"Quiz","options":2,"versions":[
+    {"name":"red","questions":[{"correct":"A"}]},
+    {"name":"blue","questions":[{"correct":"B"}]}]}
+  `
+
+// Sheets of the quiz that earn 1.00, for students who are in no batch with another number.
+pub fn batch(number: Int, size: Size) -> multipart.EncodedForm {
+  files = List.filled_by(size, i => "student: {number * size + i}\n10\n")
+  var parts: List<multipart.Part> = [:field("exam", "Quiz")]
+  for file in files { parts.push(:file("sheet", "scan.txt", "text/plain", file)) }
+  multipart.encode(parts)
+}

@@ -1,22 +1,8 @@
 // Has several teachers send batches at the same time, and checks that all are saved.
 import exec
-import multipart
 import tasks
 import web
-import ./built { Created, new_teacher, send, start }
-
-const quiz = `
-  {"name":"Quiz","options":2,"versions":[
-    {"name":"red","questions":[{"correct":"A"}]},
-    {"name":"blue","questions":[{"correct":"B"}]}]}
-  `
-
-fn batch(number: Int, size: Size) -> multipart.EncodedForm {
-  files = List.filled_by(size, i => "student: {number * size + i}\n10\n")
-  var parts: List<multipart.Part> = [:field("exam", "Quiz")]
-  for file in files { parts.push(:file("sheet", "scan.txt", "text/plain", file)) }
-  multipart.encode(parts)
-}
+import ./built { Created, batch, new_teacher, quiz, send, start }
 
 fn send_at_once(api: web.Client, course: Str, batch_count: Size, batch_size: Size) {
   exam = api.post_json<Created>("/courses/{course}/exams", quiz).id
