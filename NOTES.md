@@ -33,6 +33,7 @@
 14. Dropping a question never moves a sheet to another version.
 15. A bonus never changes a sheet's version, tie or credits.
 16. Removing a bonus leaves just the grades that there would be if it had never been given.
+17. Connections that send nothing never cost another address its batch.
 
 ## Other rules
 
@@ -57,8 +58,8 @@
   ids have at most 200 bytes.
 - A batch is saved whole or not at all. It's refused if it has no files, over 999 files or 16 MiB, a
   file name over 255 bytes, or any text field but `exam`, since that may be a sheet without a name.
-- Large batches that arrive together take turns to be saved. One that has waited a minute gets 503,
-  and can be sent again.
+- Batches that arrive together take turns to be saved. One that has waited a minute gets 503, and
+  can be sent again. Any other request may wait or run for a minute too.
 - Two different files for one student are both kept and assessed, and the spreadsheet notes that.
 - A teacher can settle any readable sheet as any version, and name another later. It then stays
   settled through every correction. An unreadable sheet can't be settled, and stays in the review

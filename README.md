@@ -12,7 +12,7 @@ keys afterward or give bonus points, and is told whose grades changed.
 
 It listens on 127.0.0.1:8080 and keeps its data in data/. Set `HOST`, `PORT` or `DATA` to change
 those, and `HOSTS` to the names that it's reached by. It needs to be allowed at least 4,096 open
-files (`ulimit -Hn`).
+files (`ulimit -Hn`), and more let it take more requests at once (see Limits).
 
 **Set `JOIN_CODE` wherever strangers, such as students, can reach the server,** and give it only to
 staff. Without it anyone can sign up. Members are trusted not to fill the server's memory, which
@@ -137,6 +137,17 @@ A batch that arrives during a correction waits for it, and is graded by the new 
 
 ## Limits
 
+- **The number of connections is limited,** so that they can't take the open files that batches need.
+  When they're all in use, an idle or slow one is closed to let a new one in. So have a client send
+  its request as soon as it connects, and without pauses. A request that's past the limit on those in
+  progress gets 503 at once, or its connection is closed. Nothing of it is saved, and it can be sent
+  again. There are also at most 8 connections for each MiB of the server's memory.
+
+  | Open files allowed | Connections | Requests in progress, or waiting their turn |
+  |-|-|-|
+  | 4,096 | 1,120 | At least 650 |
+  | 8,192 | 3,912 | At least 2,200 |
+
 - A weak student's sheet can be detected as the wrong version. There's no warning, but the teacher
   can settle it as the right one.
 - A settled sheet can be given another version, but only goes back to being detected if it's
@@ -242,5 +253,9 @@ there's a code, that passes only a request whose `code` has the same SHA-256 has
 refusal hides which names are taken, that guesses are slowed down, and that the code is never sent,
 logged or saved.
 
-**Also only tested:** the limits on a request, that batches and corrections survive crashes, races
-and retries, and that many batches at once don't use up the server's open files.
+**The shares of open files** for connections, downloads and batches are proved to add up to no more
+than the server is allowed. That the libraries keep within those shares is only tested, with 3,100
+idle connections and with 1,800 batches at once.
+
+**Also only tested:** the limits on a request, and that batches and corrections survive crashes,
+races and retries.

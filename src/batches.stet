@@ -11,18 +11,14 @@ import server/slots
 import server/verbs { Verbs }
 import ./access { Uploader }
 import ./exam { Exam }
+import ./open_files
 import ./outcome { Outcome, Status }
 import ./state { Sheet, State, database, sheet_id }
 
 const max_file_name_bytes = 255
 
-// How many file descriptors the batches that are being saved may hold. It leaves a thousand of the
-// 4,096 that README.md asks for, and one sender's share leaves room for other people's batches.
-const max_descriptors = 3_000
-const max_descriptors_per_sender = 2_100
-
-// The store holds two for each file until it's saved, and a few for the batch itself.
-fn descriptors_for(file_count: Size) -> Size { 2 * file_count + 10 }
+// How long a batch may wait for its turn.
+pub const max_wait = 60s
 
 pub fn add_routes(edit router: http.Router<Text>) {
   // A scanner's key is a team key, whose team is its course. No other route accepts one.
@@ -86,10 +82,10 @@ fn submit(caller: SignedIn<Text>, request: Request, course: Str, body: http.Body
   (by, folder) = (rules.caller(caller), database.upload_folder())
   receipt = slots.run_when_free_by_size(
     "descriptors",
-    descriptors_for(contents.size),
-    max_descriptors,
-    60s,
-    max_per_tenant: max_descriptors_per_sender,
+    open_files.for_batch(contents.size),
+    open_files.for_batches,
+    max_wait,
+    max_per_tenant: open_files.for_one_sender,
     () => attachments.create_many(by, teacher, folder, contents, database, (state, tx, files) => {
       // Since the read, the caller may have lost access, or the keys may have been corrected.
       uploader = access.uploader(state, tx.members, caller, course)

@@ -216,3 +216,21 @@ test "a batch that waits too long for its turn is refused, and can be sent again
     expect ann.get("{quiz}/grades.csv").body.count("unreadable") == 1_200
   })
 }
+
+test "however many batches are ahead of it, one isn't refused before it has waited a minute" {
+  set_time_limit(2m)
+  with_quiz((ann, course, quiz) => {
+    expect upload(ann, course, [sheet("first", perfect)]).status() == 200
+    scenarios.set_disk_fault(:stalled("data/blobs"))
+    (statuses, _) = tasks.all(
+      () => tasks.map_index(600, i => upload(ann, course, [sheet("s{i}", perfect)]).status()),
+      () => {
+        scenarios.wait(50s)
+        scenarios.set_disk_fault(:ok)
+      },
+    )
+
+    expect statuses.all(status => status == 200)
+    expect ann.get("{quiz}/grades.csv").body.count("graded") == 601
+  })
+}

@@ -20,6 +20,7 @@ import ./courses
 import ./exams
 import ./grades
 import ./join_code { JoinCode }
+import ./open_files
 import ./previews { RefuseStrayPreviews }
 import ./results
 import ./scanners
@@ -75,6 +76,10 @@ fn main() {
 
   http_config = http.Config {
     max_body: 65_536,
+    max_connections: open_files.max_connections(open_files.allowed()),
+
+    // This also limits the wait for a turn to run, even on a route with a longer limit of its own.
+    time_limit: batches.max_wait,
     logged_params: ["course", "exam_id", "id", "member"],
   }
 
