@@ -127,6 +127,19 @@ pub fn upload(client: TestClient, course: Str, files: [(Text, Text)], exam: Str 
   send_form(client, course, parts)
 }
 
+// Uploads files for the quiz under names that may be any bytes, which `multipart.encode` refuses.
+pub fn upload_raw(client: TestClient, course: Str, files: [(List<u8>, Text)]) -> Reply {
+  part = "--edge\r\ncontent-disposition: form-data; name="
+  var body = concat([part, "exam\r\n\r\nQuiz\r\n"])
+  for (name, content) in files {
+    body.append(concat([part, "sheet; filename=\"", name, "\"\r\n\r\n{content}\r\n"]))
+  }
+
+  body.extend("--edge--\r\n")
+  client.with_header("content-type", "multipart/form-data; boundary=edge")
+    .call_with_bytes("POST", "{course}/batches", body)
+}
+
 // Uploads one file for the quiz, and returns its sheet's id.
 pub fn add_sheet(client: TestClient, course: Str, file: (Text, Text)) -> Text {
   upload(client, course, [file]).text_at("sheets.0.id")
@@ -160,3 +173,4 @@ pub fn with_ten_point_quiz(scene: fn(TestClient, Str, Str)) {
 
 // Sheets of that quiz, named for their version and their total.
 pub const red_six = "1000\n0100\n0001\n1000\n"
+pub const blue_four = "0100\n0001\n0100\n0100\n"
