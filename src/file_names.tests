@@ -53,3 +53,30 @@ test "readable sheets with names in Latin-1 are graded, and can be sent again" {
     ]
   })
 }
+
+// Every name is new, so each file has to get a row of its own or be refused.
+test "a damaged file is never a repeat of one with another name" {
+  set_time_limit(2m)
+  with_ten_point_quiz((ann, course, quiz) => {
+    damaged = each("", "student: al\n1000\n")
+    var middles: List<List<u8>> = List.filled_by(256, byte => [u8(byte)])
+    for char in ["\u{fffd}", "ö", "o\u{308}", "\u{85}", "\u{a0}", "€", "😀"] {
+      for size in 2..=char.size { middles.push(copy char.bytes[..size]) }
+    }
+
+    var held = 0
+    for middle in middles {
+      reply = upload_raw(ann, course, [(concat(["M", middle, "ller.txt"]), damaged)])
+      if reply.status() == 200 {
+        expect reply.json_at("sheets.0.is_repeat") == "false"
+        held += 1
+      } else {
+        is_plain =
+          middle.utf8()?.char_list().all(it => it >= ' ' and it is not '"' | '\u{7f}' | '\u{fffd}')
+        expect reply.status() == 400 and is_plain != true
+      }
+    }
+
+    expect ann.get("{quiz}/review?limit=1000").int_at("sheets.size") == held
+  })
+}
