@@ -34,6 +34,7 @@
 15. A bonus never changes a sheet's version, tie or credits.
 16. Removing a bonus leaves just the grades that there would be if it had never been given.
 17. Connections that send nothing never cost another address its batch.
+18. A damaged file is never taken for a repeat of a file with another name.
 
 ## Other rules
 
@@ -58,6 +59,8 @@
   ids have at most 200 bytes.
 - A batch is saved whole or not at all. It's refused if it has no files, over 999 files or 16 MiB, a
   file name over 255 bytes, or any text field but `exam`, since that may be a sheet without a name.
+- A form can spell one file name in two ways, as with `%22` or `\"` for a quote, and `\\` or `\` for
+  a backslash. Those count as the same name.
 - Batches that arrive together take turns to be saved. One that has waited a minute gets 503, and
   can be sent again. Any other request may wait or run for a minute too.
 - Two different files for one student are both kept and assessed, and the spreadsheet notes that.

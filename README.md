@@ -158,6 +158,11 @@ A batch that arrives during a correction waits for it, and is graded by the new 
   data.
 - Two files with the same name and contents are one sheet. The second changes nothing, and its
   receipt says `is_repeat`. So have a scanner give each file its own name.
+- A name that isn't UTF-8, or has a control character, arrives with `�` (U+FFFD) for those bytes, so
+  two such names can look alike. **If a file with `�` in its name is unreadable and would be a repeat,
+  its batch is refused whole,** with a 400 that says which file to rename. That includes the same file
+  being sent again, since the two can't be told apart. A readable sheet with such a name is graded,
+  and can be sent again as usual.
 - An assistant or a scanner can confirm an exact guess at a student's file, by `is_repeat`.
 - A spreadsheet program may read a student's id such as `MAR12` as a date.
 
@@ -168,8 +173,8 @@ the request. They also leave out these steps, which are only tested:
 
 - Reading an exam or a correction from JSON, so that the saved answers, points and dropped questions
   are the ones that the teacher sent.
-- Taking a batch's files and their names out of the request. REVIEWS.md has a bug here, with names
-  that aren't UTF-8.
+- Taking a batch's files and their names out of the request, and that a name which lost some bytes
+  has U+FFFD in it.
 - Handing a batch, a correction or a settled version to the store.
 - Showing the results to the teacher, in the lists, a sheet's details and the spreadsheet.
 
@@ -200,8 +205,9 @@ the request. They also leave out these steps, which are only tested:
   against the version that's given. Finding that version by its name is only tested.
 
 **Saving a batch** is proved to give each file a receipt and a saved sheet. A new sheet has that
-file's own name, student, marks and grade. A repeat adds nothing, and no earlier sheet changes. It's
-only tested that a batch isn't refused for arriving during a correction.
+file's own name, student, marks and grade. A repeat adds nothing, and no earlier sheet changes. An
+unreadable file with U+FFFD in its name is never called a repeat. It's only tested that a batch isn't
+refused for arriving during a correction.
 
 **A correction** is proved to:
 

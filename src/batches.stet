@@ -29,6 +29,13 @@ pub fn add_routes(edit router: http.Router<Text>) {
 // A file that has been assessed, and is ready to be saved.
 pub data Upload { id: Text, file_name: Text, outcome: Outcome }
 
+// Whether its id could also be another file's. The form's reader puts U+FFFD in a name for a
+// control character or a byte that isn't UTF-8, and a damaged file may have nothing else to tell it
+// by.
+fn Upload.may_share_its_id(self) -> Bool {
+  @outcome is :unreadable(_) and @file_name.contains("\u{fffd}")
+}
+
 // Uploads, with the exam that they were assessed against.
 pub type Batch { exam_id: Text, exam: Exam, pub readonly uploads: List<Upload> }
   claim every upload in @uploads {
@@ -97,7 +104,8 @@ fn submit(caller: SignedIn<Text>, request: Request, course: Str, body: http.Body
   receipt else fail error.unavailable("too many batches are waiting to be saved", code: "busy")
 }
 
-// `files` has the stored file of each of the batch's uploads.
+// `files` has the stored file of each of the batch's uploads. If this fails, the change that it's
+// in has to be dropped.
 pub fn save(
   edit state: State,
   uploader: Uploader,
@@ -106,8 +114,32 @@ pub fn save(
   now: Moment,
 ) -> BatchReceipt {
   require files.size == batch.uploads.size
-  claim succeeds == uploader.has_exam(old state, batch.exam_id, batch.exam)
-  claim if fails refusal { identical(refusal, access.no_such_exam()) }
+  spec has_exam = uploader.has_exam(old state, batch.exam_id, batch.exam)
+  claim succeeds
+    == (has_exam and every i in 0..batch.uploads.size {
+      not is_in_doubt(old state, uploader.course(), batch, i)
+    })
+
+  claim if fails refusal {
+    if has_exam {
+      any i in 0..batch.uploads.size {
+        is_in_doubt(old state, uploader.course(), batch, i)
+          and identical(refusal, cant_be_told_apart(i))
+          and every j in 0..i { not is_in_doubt(old state, uploader.course(), batch, j) }
+      }
+    } else {
+      identical(refusal, access.no_such_exam())
+    }
+  }
+
+  // A damaged file is only called a repeat if its name arrived whole.
+  claim if succeeds {
+    every i, upload in batch.uploads {
+      if result.sheets[i].is_repeat and upload.outcome is :unreadable(_) {
+        not upload.file_name.contains("\u{fffd}")
+      }
+    }
+  }
 
   // Each upload gets a receipt of its own.
   claim if succeeds {
@@ -141,6 +173,10 @@ pub fn save(
   repeats = record(edit state, course, exam_id, uploads, files, now)
   var receipts = List<Receipt>()
   for i, upload in uploads {
+    invariant every j in 0..i { not is_in_doubt(old state, course, batch, j) }
+
+    if repeats[i] and upload.may_share_its_id() { fail cant_be_told_apart(i) }
+
     saved = state.sheets.get((course, exam_id, upload.id)) else panic("it's been recorded")
     receipts.push(Receipt {
       id: upload.id,
@@ -152,6 +188,12 @@ pub fn save(
   }
 
   BatchReceipt { exam_id, sheets: receipts }
+}
+
+fn cant_be_told_apart(at: Int) -> error.Error {
+  error.bad_request(
+    "File {at + 1} is unreadable, and can't be told apart from an earlier one, since its name isn't UTF-8 or has a control character. Rename it, and send the batch again."
+  )
 }
 
 // Saves a sheet for each upload that doesn't have one yet. Returns which of them already did.
@@ -233,6 +275,12 @@ spec fn was_sent_before(
   uploads.get(i) is some(upload)
     and (state.sheets.row((course, exam_id, upload.id)) is not none
       or any j in 0..i { uploads[j].id == upload.id })
+}
+
+// Whether the upload at `i` seems to have been sent before, but may be another file.
+pub spec fn is_in_doubt(state: State, course: Str, batch: Batch, i: Int) -> Bool {
+  was_sent_before(state, course, batch.exam_id, batch.uploads, i)
+    and batch.uploads[i].may_share_its_id()
 }
 
 // Whether the row is the course's, and has the upload's own name, file and outcome.

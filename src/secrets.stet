@@ -73,7 +73,7 @@ spec fn holds(state: State, course: Str, exam_id: Str, exam: Exam) -> Bool {
 // This checks an uploader, and assesses and saves their files, as `batches.submit` does. It does so
 // in two states, whose exams have other keys and whose sheets have other grades. In each, the keys
 // may be corrected between the assessing and the saving. Anyone but the course's teacher gets the
-// same receipts from both.
+// same receipts from both, or the same refusal.
 pub fn a_receipt_hides_keys_and_grades(
   edit a: State,
   edit b: State,
@@ -101,8 +101,18 @@ pub fn a_receipt_hides_keys_and_grades(
   batch_a = batches.assess_all(exam_id, earlier_a, files).regraded(exam_id, exam_a)
   batch_b = batches.assess_all(exam_id, earlier_b, files).regraded(exam_id, exam_b)
   prove every i in 0..files.size { batch_a.uploads[i].id == batch_b.uploads[i].id }
+  prove every i in 0..files.size {
+    batches.is_in_doubt(a, course, batch_a, i) == batches.is_in_doubt(b, course, batch_b, i)
+  }
 
-  first = batches.save(edit a, in_a, batch_a, stored, now)
+  first = batches.save(edit a, in_a, batch_a, stored, now) catch refusal {
+    _ = batches.save(edit b, in_b, batch_b, stored, now) catch other {
+      return proof_only(identical(refusal, other))
+    }
+
+    return proof_only(false)
+  }
+
   second = batches.save(edit b, in_b, batch_b, stored, now)
   spec agree = first.sheets.size == second.sheets.size
     and every i, receipt in first.sheets { receipt == second.sheets[i] }
