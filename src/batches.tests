@@ -1,8 +1,8 @@
 import tasks
 import server/scenarios { anonymous, power_loss, start }
 import ./helpers {
-  add_course, add_short_quiz, quiz_json, new_assistant, new_scanner, partial, perfect, send_form,
-  sheet, sign_up, tied, upload, with_quiz, with_server,
+  add_course, add_short_quiz, blue_four, quiz_json, new_assistant, new_scanner, partial, perfect,
+  send_form, sheet, sign_up, tied, upload, with_quiz, with_server, with_ten_point_quiz,
 }
 
 with scenarios
@@ -232,5 +232,22 @@ test "however many batches are ahead of it, one isn't refused before it has wait
 
     expect statuses.all(status => status == 200)
     expect ann.get("{quiz}/grades.csv").body.count("graded") == 601
+  })
+}
+
+test "blank lines before the student's are ignored, but count in a problem's line number" {
+  with_ten_point_quiz((ann, course, quiz) => {
+    files: List<(Text, Text)> = [
+      ("bo.txt", "\n  \nstudent: bo\n{blue_four}".replace("\n", "\r\n")),
+      ("cy.txt", "\nstudent: cy\n1000\n01x0\n0001\n1000\n"),
+      ("blank.txt", "\n  \n\n"),
+    ]
+
+    expect upload(ann, course, files).status() == 200
+    expect ann.get("{quiz}/grades.csv").body.lines()[1..] == [
+      ",unreadable,,,10.00,blank.txt,the file doesn't begin with the student's id",
+      "bo,graded,blue,4.00,10.00,bo.txt,",
+      "cy,unreadable,,,10.00,cy.txt,line 4: the row doesn't have one 0 or 1 for each option",
+    ]
   })
 }
