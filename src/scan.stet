@@ -29,10 +29,10 @@ pub fn Unreadable.description(self) -> Text {
 pub fn parse(file: [u8], options: OptionCount, question_count: Size) -> Scan {
   claim if succeeds { result.marks.size == question_count }
 
-  // A file is read just if it names a student and has a good row for each question. The marks are
-  // then those of its rows, in order.
+  // Blank lines aside, a file is read just if it names a student and then has a good row for each
+  // question. The marks are then those of its rows, in order.
   claim if file.utf8() is some(whole) {
-    spec (first, rest) = whole.trim_prefix("\u{feff}").cut('\n')
+    spec (first, rest) = without_blank_start(whole.trim_prefix("\u{feff}")).cut('\n')
     spec (named, matrix) = (parse_student(first), rows_in((rest else "").split('\n').remaining()))
     spec fits = matrix.size == question_count and matrix.all(cells => is_good_row(cells, options))
     if named is not none and fits {
@@ -94,6 +94,16 @@ fn parse_row(line: Str, options: OptionCount) -> Bubbles? {
   }
 
   if option == options { row } else { none }
+}
+
+// The text from its first line that isn't blank, or else its last line.
+spec fn without_blank_start(text: Str) -> Str {
+  decreases text.size
+  claim result.size <= text.size
+    and if text.bytes.utf8() is not none { result.bytes.utf8() is not none }
+
+  (line, rest) = text.cut('\n')
+  if line.is_blank() and rest is some(later) { without_blank_start(later) } else { text }
 }
 
 // The cells of each line that isn't blank.

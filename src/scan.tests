@@ -55,3 +55,40 @@ test "no file causes a panic" (bytes: List<u8>, rows: Text) {
   _ = read_sheet(bytes) catch _ {}
   _ = read_sheet("student: s1\n{rows}") catch _ {}
 }
+
+table Line    | text: Str {
+  student     | "student: s1"
+  row         | "1000"
+  another_row | "0,1,0,1\r"
+  torn_row    | "10"
+}
+
+table Blank      | text: Str {
+  empty          | ""
+  spaces         | " \t "
+  windows        | "\r"
+  no_break_space | "\u{a0}"
+}
+
+type Reading = read(Scan) | held(Unreadable)
+
+fn reading_of(lines: [Str]) -> Reading {
+  :read(read_sheet(lines.join("\n")) catch why { return :held(why) })
+}
+
+test "a blank line, wherever it is, changes only the numbers of the lines after it" (
+  later: List<Line>,
+  blanks: List<(u8, Blank)>,
+) {
+  var lines: List<Str> = [Line.student.text] + later.first_items(3).map(line => line.text)
+  var expected = reading_of(lines)
+  for (place, blank) in blanks {
+    at = Int(place) % (lines.size + 1)
+    lines.insert(at, blank.text)
+    if expected is :held(why) and why.line is some(line) and line > at {
+      expected = :held(Unreadable { ..why, line: line + 1 })
+    }
+
+    expect reading_of(lines) == expected
+  }
+}
