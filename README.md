@@ -57,9 +57,9 @@ The spreadsheet is:
 
 ## Sheets and grades
 
-A sheet file's first line is `student:` and an id. Then it has a row for each question, with a `1`
-for each filled bubble and a `0` for each empty one, from option A on. Blank lines, and spaces or
-commas between cells, are ignored.
+A sheet file's first line that isn't blank is `student:` and an id. Then it has a row for each
+question, with a `1` for each filled bubble and a `0` for each empty one, from option A on. Blank
+lines, and spaces or commas between cells, are ignored. A problem's line number counts every line.
 
 A sheet's version is the key that has the most of its filled bubbles as correct, and a lead of one
 is enough. On each question, a wrong mark cancels a right one, and each right mark that's left earns
@@ -158,6 +158,8 @@ A batch that arrives during a correction waits for it, and is graded by the new 
   data.
 - Two files with the same name and contents are one sheet. The second changes nothing, and its
   receipt says `is_repeat`. So have a scanner give each file its own name.
+- A saved sheet is never read again. One that an earlier release held for a blank first line stays
+  held, and sending it again gives a repeat with that problem. To have it graded, delete it first.
 - A name that isn't UTF-8, or has a control character, arrives with `�` (U+FFFD) for those bytes, so
   two such names can look alike. **If a file with `�` in its name is unreadable and would be a repeat,
   its batch is refused whole,** with a 400 that says which file to rename. That includes the same file
@@ -180,9 +182,10 @@ the request. They also leave out these steps, which are only tested:
 
 **Grading** is proved for every exam and every file:
 
-- A file is readable just if it's text that names a student and has a good row for each question.
-  Its marks are then the file's own, bubble for bubble. Any other file is held as unreadable. Taking
-  the id out of the first line, and which problem is reported, are only tested.
+- A file is readable just if it's text that, blank lines aside, names a student and then has a good
+  row for each question. Its marks are then the file's own, bubble for bubble. Any other file is held
+  as unreadable. Taking the id out of its line, and which problem and line are reported, are only
+  tested.
 - A detected version agrees with the marks more than every other does. Otherwise the sheet ties,
   the tie lists just the versions that agree most, and the service doesn't grade it.
 - Only the answers count for detection, so dropping a question or changing its points never moves a
@@ -205,9 +208,9 @@ the request. They also leave out these steps, which are only tested:
   against the version that's given. Finding that version by its name is only tested.
 
 **Saving a batch** is proved to give each file a receipt and a saved sheet. A new sheet has that
-file's own name, student, marks and grade. A repeat adds nothing, and no earlier sheet changes. An
-unreadable file with U+FFFD in its name is never called a repeat. It's only tested that a batch isn't
-refused for arriving during a correction.
+file's own name, student, marks and grade. A repeat adds nothing, and no earlier sheet changes. A
+receipt's problem is the saved sheet's. An unreadable file with U+FFFD in its name is never called a
+repeat. It's only tested that a batch isn't refused for arriving during a correction.
 
 **A correction** is proved to:
 
@@ -215,8 +218,8 @@ refused for arriving during a correction.
   exam's maximum.
 - Leave the exam just as if it had been saved with the new keys and bonus from the start. Without
   `versions`, nothing in the exam changes but its bonus.
-- Give each sheet the grade or tie that its file would get if it were uploaded now. A settled sheet
-  keeps its version. No other exam or sheet changes.
+- Give each readable sheet the grade or tie that its marks would get if they were uploaded now. A
+  settled sheet keeps its version. No other exam or sheet changes.
 - Be saved whole or not at all. One that's refused, or has `"preview": true`, changes nothing.
 
 Which corrections are refused, the list of `changes`, and that a preview gets the same reply are only
@@ -247,7 +250,7 @@ and sheets.
   depend on its correct answers or its bonus.
 - Nobody's receipts but the teacher's depend on the correct answers, the bonus, or any sheet's
   version, tie or grade, even if the keys are corrected meanwhile. They do show which files were
-  sent before.
+  sent before, and the problem that each was saved with.
 
 That each route makes the right check of its real caller, and sends nothing more, is only tested:
 every route but those for signing in and out is tried as an assistant, a scanner and outsiders, on

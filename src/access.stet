@@ -98,6 +98,11 @@ pub fn Uploader.status(self, stored: Private<Sheet>) -> Status? {
   if @is_teacher { open(@reader, stored).outcome.status() } else { none }
 }
 
+// Any uploader is told what was wrong with a sheet's file, so that they can scan it again.
+pub fn Uploader.problem(self, stored: Private<Sheet>) -> Text? {
+  open(@reader, stored).outcome.problem()
+}
+
 pub fn no_such_exam() -> error.Error {
   error.new(404, "The course has no exam with that name.", code: "no_such_exam")
 }

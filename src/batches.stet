@@ -141,7 +141,8 @@ pub fn save(
     }
   }
 
-  // Each upload gets a receipt of its own.
+  // Each upload gets a receipt of its own. A repeat's problem is the saved sheet's, since an
+  // earlier release may have read the file differently.
   claim if succeeds {
     result.exam_id == batch.exam_id
       and result.sheets.size == batch.uploads.size
@@ -149,11 +150,27 @@ pub fn save(
         spec receipt = result.sheets[i]
         receipt.id == upload.id
           and receipt.file_name == upload.file_name
-          and receipt.problem == upload.outcome.problem()
+          and receipt.problem == saved_problem(state, (uploader.course(), batch.exam_id, upload.id))
           and receipt.is_repeat
             == was_sent_before(old state, uploader.course(), batch.exam_id, batch.uploads, i)
           and (receipt.status is not none) == uploader.is_teacher
       }
+  }
+
+  // No sheet that was already saved changes, and each of the others has a receipt that's no repeat.
+  claim every key: (Text, Text, Text) {
+    if (old state).sheets.row(key) is not none {
+      identical(state.sheets.row(key), (old state).sheets.row(key))
+    }
+  }
+
+  claim if succeeds {
+    every upload in batch.uploads {
+      (old state).sheets.row((uploader.course(), batch.exam_id, upload.id)) is not none
+        or any j, first in batch.uploads {
+          first.id == upload.id and not result.sheets[j].is_repeat
+        }
+    }
   }
 
   // A receipt is only given for a sheet that's been saved.
@@ -182,7 +199,7 @@ pub fn save(
       id: upload.id,
       file_name: upload.file_name,
       status: uploader.status(saved),
-      problem: upload.outcome.problem(),
+      problem: uploader.problem(saved),
       is_repeat: repeats[i],
     })
   }
@@ -215,6 +232,11 @@ fn record(
 
   claim result.size == uploads.size and every i, is_repeat in result {
     is_repeat == was_sent_before(old state, course, exam_id, uploads, i)
+  }
+
+  claim every upload in uploads {
+    (old state).sheets.row((course, exam_id, upload.id)) is not none
+      or any j, first in uploads { first.id == upload.id and not result[j] }
   }
 
   // An upload that isn't a repeat has a row of its own, and no other row is added.
@@ -252,6 +274,11 @@ fn record(
           or any j in 0..i { uploads[j].id == id })
     }
 
+    invariant every k in 0..i {
+      (old state).sheets.row((course, exam_id, uploads[k].id)) is not none
+        or any j in 0..i { uploads[j].id == uploads[k].id and not repeats[j] }
+    }
+
     is_repeat = state.sheets.has((course, exam_id, upload.id))
     repeats.push(is_repeat)
     if is_repeat { continue }
@@ -281,6 +308,10 @@ spec fn was_sent_before(
 pub spec fn is_in_doubt(state: State, course: Str, batch: Batch, i: Int) -> Bool {
   was_sent_before(state, course, batch.exam_id, batch.uploads, i)
     and batch.uploads[i].may_share_its_id()
+}
+
+pub spec fn saved_problem(state: State, key: (Text, Text, Text)) -> Text? {
+  (try (try state.sheets.row(key)).read(private_rows.read_as(key.0))).outcome.problem()
 }
 
 // Whether the row is the course's, and has the upload's own name, file and outcome.

@@ -154,8 +154,8 @@ pub fn with_quiz(scene: fn(TestClient, Str, Str)) {
   })
 }
 
-// Like `with_quiz`, for a quiz that's out of 10, and has just two versions.
-pub fn with_ten_point_quiz(scene: fn(TestClient, Str, Str)) {
+// Saves a quiz that's out of 10, and has just two versions. Returns its path.
+pub fn add_ten_point_quiz(teacher: TestClient, course: Str) -> Text {
   exam = `
     {"name":"Quiz","options":4,"versions":[
       {"name":"red","questions":[{"correct":"A","points":2},{"correct":"B","points":2},
@@ -164,10 +164,15 @@ pub fn with_ten_point_quiz(scene: fn(TestClient, Str, Str)) {
         {"correct":"A","points":2},{"correct":"C","points":2}]}]}
     `
 
+  "{course}/exams/{teacher.post("{course}/exams", exam).text_at("id")}"
+}
+
+// Like `with_quiz`, for that quiz.
+pub fn with_ten_point_quiz(scene: fn(TestClient, Str, Str)) {
   with_server(() => {
     ann = sign_up("ann")
     course = add_course(ann)
-    scene(ann, course, "{course}/exams/{ann.post("{course}/exams", exam).text_at("id")}")
+    scene(ann, course, add_ten_point_quiz(ann, course))
   })
 }
 

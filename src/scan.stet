@@ -47,10 +47,11 @@ pub fn parse(file: [u8], options: OptionCount, question_count: Size) -> Scan {
   }
 
   text = file.utf8() else fail Unreadable { problem: :not_text }
-  (heading, rows) = text.trim_prefix("\u{feff}").cut('\n')
+  (start, blank_count) = skip_blank_lines(text.trim_prefix("\u{feff}"))
+  (heading, rows) = start.cut('\n')
   student = parse_student(heading) else fail Unreadable { problem: :no_student }
 
-  var marks = List<Bubbles>(), line = 1
+  var marks = List<Bubbles>(), line = blank_count + 1
   spec all_rows = rows_in((rows else "").split('\n').remaining())
   for row in (rows else "").split('\n') {
     invariant marks.size <= question_count and marks.size <= all_rows.size
@@ -67,6 +68,21 @@ pub fn parse(file: [u8], options: OptionCount, question_count: Size) -> Scan {
 
   if marks.size != question_count { fail Unreadable { problem: :too_few_rows, student } }
   Scan { student, marks }
+}
+
+// Also returns how many lines it skipped.
+fn skip_blank_lines(text: Str) -> (Str, Int) {
+  claim result.0 == without_blank_start(text)
+
+  var rest = text, count = 0
+  while rest.cut('\n') is (line, some(later)) and line.is_blank() {
+    invariant without_blank_start(rest) == without_blank_start(text)
+
+    rest = later
+    count += 1
+  }
+
+  (rest, count)
 }
 
 fn parse_student(heading: Str) -> Student? {

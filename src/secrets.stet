@@ -60,9 +60,13 @@ pub proof fn a_summary_hides_the_keys(id: Str, a: Exam, b: Exam) {
   claim exam_form.summary(id, a) == exam_form.summary(id, b)
 }
 
-// Whether the two states have sheets under the same ids, whatever is in them.
-spec fn have_same_ids(a: State, b: State) -> Bool {
-  every key: (Text, Text, Text) { (a.sheets.row(key) is none) == (b.sheets.row(key) is none) }
+// Whether the two states have sheets under the same ids, whose files had the same problems or none.
+// Their students, marks, versions and grades may all differ.
+spec fn have_same_files(a: State, b: State) -> Bool {
+  every key: (Text, Text, Text) {
+    (a.sheets.row(key) is none) == (b.sheets.row(key) is none)
+      and batches.saved_problem(a, key) == batches.saved_problem(b, key)
+  }
 }
 
 spec fn holds(state: State, course: Str, exam_id: Str, exam: Exam) -> Bool {
@@ -90,7 +94,7 @@ pub fn a_receipt_hides_keys_and_grades(
   now: Moment,
 ) -> ProofOnly<Bool> {
   proved require identical(a.courses, b.courses), not a.is_teacher(caller.id, course)
-  proved require look_alike(exam_a, exam_b), have_same_ids(a, b), stored.size == files.size
+  proved require look_alike(exam_a, exam_b), have_same_files(a, b), stored.size == files.size
   proved require exam_a.has_layout_of(earlier_a), exam_b.has_layout_of(earlier_b)
   proved require holds(a, course, exam_id, exam_a), holds(b, course, exam_id, exam_b)
   claim succeeds and result
@@ -114,6 +118,13 @@ pub fn a_receipt_hides_keys_and_grades(
   }
 
   second = batches.save(edit b, in_b, batch_b, stored, now)
+  prove every i in 0..files.size { first.sheets[i].is_repeat == second.sheets[i].is_repeat }
+  prove every i in 0..files.size {
+    if not first.sheets[i].is_repeat { first.sheets[i].problem == second.sheets[i].problem }
+  }
+
+  prove every i in 0..files.size { first.sheets[i].problem == second.sheets[i].problem }
+
   spec agree = first.sheets.size == second.sheets.size
     and every i, receipt in first.sheets { receipt == second.sheets[i] }
 
