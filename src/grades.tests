@@ -1,5 +1,8 @@
 import server/scenarios { TestClient }
-import ./helpers { add_quiz, partial, perfect, sheet, tied, upload, with_quiz }
+import ./helpers {
+  add_quiz, partial, perfect, red_eight, red_six, sheet, tied, upload, with_quiz,
+  with_ten_point_quiz,
+}
 
 with scenarios
 
@@ -64,5 +67,25 @@ test "an exam with no sheets downloads as a header, whatever it's called" {
     reply = ann.get("{add_quiz(ann, course, "Prüfung 1/2 \"a\"\r\nx: y")}/grades.csv")
     expect reply.header("content-type") == sheets.content_type
     expect reply.body == "\u{feff}student,status,version,total,maximum,file,note\r\n"
+  })
+}
+
+test "white space around an id doesn't make another student, but a capital does" {
+  with_ten_point_quiz((ann, course, quiz) => {
+    _ = upload(ann, course, [
+      sheet("al", red_six),
+      sheet("al\u{a0}", red_eight),
+      sheet("\u{3000}bo", red_six),
+      sheet("\u{a0}", red_six),
+      sheet("Al", red_six),
+    ])
+
+    expect rows_of(ann, quiz).map(it => [it.student, it.status, it.total, it.note].join("|")) == [
+      "|unreadable||the file doesn't begin with the student's id",
+      "Al|graded|6.00|",
+      "al|graded|6.00|this student has 2 sheets",
+      "al|graded|8.00|this student has 2 sheets",
+      "bo|graded|6.00|",
+    ]
   })
 }

@@ -178,4 +178,5 @@ pub fn with_ten_point_quiz(scene: fn(TestClient, Str, Str)) {
 
 // Sheets of that quiz, named for their version and their total.
 pub const red_six = "1000\n0100\n0001\n1000\n"
+pub const red_eight = "1000\n0100\n0010\n1000\n"
 pub const blue_four = "0100\n0001\n0100\n0100\n"
