@@ -92,3 +92,24 @@ test "a blank line, wherever it is, changes only the numbers of the lines after 
     expect reading_of(lines) == expected
   }
 }
+
+// There's no white space above U+FFFF.
+test "whatever a blank line can hold is dropped from an id's ends, and nothing else is" {
+  for code in u32(0)..=0xffff {
+    char = Char.of(code) else continue
+    if char == '\n' { continue }
+
+    (alone, padded) = ("{char}", "{char} {char}al{char} {char}")
+    if alone.is_blank() {
+      expect student_of(padded) == "al" and student_of(alone) is none
+    } else if not char.is_unsafe_to_print() {
+      expect student_of(padded) == padded and student_of(alone) == alone
+    }
+
+    if not char.is_unsafe_to_print() { expect student_of("a{char}l") == "a{char}l" }
+  }
+}
+
+fn student_of(id: Str) -> Text? {
+  read_sheet("student: {id}\n1000\n0101").student catch _ { none }
+}
