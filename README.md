@@ -61,6 +61,10 @@ A sheet file's first line that isn't blank is `student:` and an id. Then it has 
 question, with a `1` for each filled bubble and a `0` for each empty one, from option A on. Blank
 lines, and spaces or commas between cells, are ignored. A problem's line number counts every line.
 
+White space of any kind is dropped from both ends of an id, including no-break and zero-width spaces,
+and an id with nothing else names no student. Otherwise **ids are compared exactly**, so `Al` and
+`al` are two students.
+
 A sheet's version is the key that has the most of its filled bubbles as correct, and a lead of one
 is enough. On each question, a wrong mark cancels a right one, and each right mark that's left earns
 an equal share of the points, rounded down to a hundredth.
@@ -160,6 +164,7 @@ A batch that arrives during a correction waits for it, and is graded by the new 
   receipt says `is_repeat`. So have a scanner give each file its own name.
 - A saved sheet is never read again. One that an earlier release held for a blank first line stays
   held, and sending it again gives a repeat with that problem. To have it graded, delete it first.
+  Likewise, an id that was saved with a no-break space keeps it, and is another student's.
 - A name that isn't UTF-8, or has a control character, arrives with `�` (U+FFFD) for those bytes, so
   two such names can look alike. **If a file with `�` in its name is unreadable and would be a repeat,
   its batch is refused whole,** with a 400 that says which file to rename. That includes the same file

@@ -17,9 +17,9 @@ import ./courses
 import ./exams
 import ./helpers { add_course, add_ten_point_quiz, blue_four, new_scanner, sign_up, upload }
 import ./join_code { JoinCode }
-import ./outcome { Outcome }
+import ./outcome { Grade, Outcome }
 import ./results
-import ./scan { Unreadable }
+import ./scan { Scan, Unreadable }
 import ./scanners
 import ./state { Sheet, database, sheet_id }
 
@@ -31,6 +31,10 @@ fn old_sheet(name: Str) -> (Text, Outcome) {
     "bo" => (
       "\n  \nstudent: bo\n{blue_four}".replace("\n", "\r\n"),
       :unreadable(Unreadable { problem: :no_student }),
+    )
+    "nobody" => (
+      "student: \u{a0}\n{blue_four}",
+      :graded(Scan { student: "\u{a0}", marks: [2, 8, 2, 2] }, Grade { version: 1, total: 4 }),
     )
     else => panic("there's no such sheet")
   }
@@ -101,5 +105,15 @@ test "a sheet that was held for a blank first line stays held until it's deleted
     afresh = upload(ann, course, files)
     expect afresh.json_at("sheets.0.is_repeat") == "false" and not afresh.contains("problem")
     expect ann.get(path).text_at("version") == "blue" and ann.get(path).json_at("total") == "4.00"
+  })
+}
+
+test "a sheet that was graded with white space in its id keeps its student and its grade" {
+  with_old_sheet("nobody", (ann, course, quiz, path) => {
+    again = upload(ann, course, [("nobody", old_sheet("nobody").0)])
+    expect again.json_at("sheets.0.is_repeat") == "true" and not again.contains("problem")
+
+    expect ann.put("{quiz}/keys", `{"bonus":1}`).status() == 200
+    expect ann.get(path).text_at("student") == "\u{a0}" and ann.get(path).json_at("total") == "5.00"
   })
 }

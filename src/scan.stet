@@ -4,6 +4,7 @@
 //     student: s1024
 //     0100
 //     1010
+import unicode
 import ./bubbles { Bubbles, OptionCount }
 
 pub type Student = Text
@@ -86,7 +87,8 @@ fn skip_blank_lines(text: Str) -> (Str, Int) {
 }
 
 fn parse_student(heading: Str) -> Student? {
-  Student.of((try heading.strip_prefix("student:")).trim())
+  // Unlike `unicode.trim`, this drops zero-width spaces too.
+  Student.of(unicode.trim_where(try heading.strip_prefix("student:"), char => "{char}".is_blank()))
 }
 
 // Spaces and commas between the cells are ignored.
