@@ -2,17 +2,20 @@
 
 ## Open questions about the spec
 
-- **Should a bonus be able to lift a total above the exam's maximum?** The ticket on bonuses adds
-  one to every total and leaves the maximum as it is, but SPEC.md says that a total never exceeds
-  the maximum (rule 3). That rule is kept, so a total stops there: 9.00 out of 10.00 with a bonus of
-  1.50 is 10.00, and not 10.50. The best students may then get less of the bonus, and end up level.
+- **Does rule 17 cover a client that pauses?** While a stranger keeps opening new connections to a
+  full server, the HTTP library also closes other addresses' connections that haven't begun their
+  request, or that stall in the middle of one. That batch isn't saved, and has to be sent again.
+  Batches that are sent without a pause get through, and so do paused ones if the stranger only holds
+  connections open. The library has no setting for it, so it would take a proxy or a firewall that
+  limits each address.
 
 ## What must always hold
 
 1. Unless the teacher has settled it, a sheet is graded against the key that its marks agree with
    most. If keys tie, it's held as ambiguous, and the service grades it against none of them.
 2. A question never earns less than zero or more than its points, and marking every option doesn't
-   earn full credit unless one of its answers is every option.
+   earn full credit unless one of its answers is every option. That's about a question's credit, so
+   a bonus may still lift such a sheet's total to the maximum.
 3. Nobody's total is above the exam's maximum, even with a bonus.
 4. No sheet goes missing. Every file of an accepted batch is graded or held for review, and is kept
    until the teacher deletes it.

@@ -142,10 +142,11 @@ A batch that arrives during a correction waits for it, and is graded by the new 
 ## Limits
 
 - **The number of connections is limited,** so that they can't take the open files that batches need.
-  When they're all in use, an idle or slow one is closed to let a new one in. So have a client send
-  its request as soon as it connects, and without pauses. A request that's past the limit on those in
-  progress gets 503 at once, or its connection is closed. Nothing of it is saved, and it can be sent
-  again. There are also at most 8 connections for each MiB of the server's memory.
+  When they're all in use, an idle or slow one is closed to let a new one in, so one address can't
+  shut out the others by holding them. Have a client send its request as soon as it connects, and
+  without pauses. A request that's past the limit on those in progress gets 503 `unavailable` at once,
+  or its connection is closed. Nothing of it is saved, and it can be sent again. There are also at
+  most 8 connections for each MiB of the server's memory.
 
   | Open files allowed | Connections | Requests in progress, or waiting their turn |
   |-|-|-|
@@ -268,8 +269,8 @@ refusal hides which names are taken, that guesses are slowed down, and that the 
 logged or saved.
 
 **The shares of open files** for connections, downloads and batches are proved to add up to no more
-than the server is allowed. That the libraries keep within those shares is only tested, with 3,100
-idle connections and with 1,800 batches at once.
+than the server is allowed, if that's at least 4,096. That the libraries keep within those shares is
+only tested, with 3,100 idle connections and with 1,800 batches at once.
 
 **Also only tested:** the limits on a request, and that batches and corrections survive crashes,
 races and retries.
